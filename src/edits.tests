@@ -1,12 +1,4 @@
-fn stops(names: Str) -> List<Stop> { names.words().map(name => copy name) }
-
-fn route_of(names: Str) -> Route {
-  var route = Route.new()
-  route.put(stops(names), after: none)
-  route
-}
-
-fn gap(before: Stop?, after: Stop?) -> Gap { Gap { before, after } }
+import ./helpers { gap, route_of, stops }
 
 // Returns the edited route, having checked that the edit can be taken back, or changed nothing.
 fn edited(names: Str, change: Edit) -> Text {
