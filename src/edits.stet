@@ -42,6 +42,23 @@ pub fn apply(edit route: Route, change: Edit) {
   }
 }
 
+// Applies all of the edits, or fails with the first Conflict and leaves the order as it was.
+pub fn apply_all(edit route: Route, changes: [Edit]) {
+  for done, change in changes {
+    apply(edit route, change) catch conflict {
+      undo_all(edit route, changes[..done])
+      fail conflict
+    }
+  }
+}
+
+// Takes back the edits that were last applied.
+pub fn undo_all(edit route: Route, changes: [Edit]) {
+  for change in reverse changes {
+    apply(edit route, change.inverse()) catch _ { panic("the latest edit can be taken back") }
+  }
+}
+
 // Returns the edit that takes this one back.
 pub fn Edit.inverse(self) -> Edit {
   match self {

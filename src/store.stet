@@ -1,0 +1,96 @@
+// The engine: the latest route, the commits that led to it, and each session's open transaction.
+import ./drafts { Commit, Draft }
+import ./edits { Conflict, Edit }
+import ./route { Route, Stop }
+
+pub type Store {
+  pub readonly head: Route,
+  pub readonly history: List<Commit> = [],
+  pub readonly open: Map<Text, Draft> = Map(),
+
+  // The drafts of finished transactions. Bringing one up to date costs only the edits that it has
+  // missed, where a new one would be a copy of the whole route.
+  spare: List<Draft> = [],
+}
+
+pub type Misuse = already_open | not_open | no_such_version(asked: Size, latest: Size)
+
+pub type Outcome = committed(version: Size) | unchanged | refused(Refusal)
+
+// The first of a transaction's edits that doesn't apply to the latest route.
+pub data Refusal { change: Edit, conflict: Conflict }
+
+pub fn Store.new() -> Store { Store { head: Route.new() } }
+
+pub fn Store.version(self) -> Size { @history.size }
+
+pub fn Store.stops_at(self, version: Size) -> List<Stop> {
+  @check_version(version)
+  var draft = Draft.new(@version(), @head)
+  draft.reset(@history, version)
+  draft.route.stops()
+}
+
+pub fn Store.draft(self, session: Text) -> read Draft {
+  @open.get(session) else fail Misuse.not_open
+}
+
+pub fn Store.begin(edit self, session: Text, version: Size) {
+  if @open.has(session) { fail Misuse.already_open }
+  @check_version(version)
+
+  var draft = @spare.pop() else Draft.new(@version(), @head)
+  draft.reset(@history, version)
+  @open[session] = draft
+}
+
+// Edits a session's own snapshot. Fails with a Conflict if the edit doesn't even apply to that.
+pub fn Store.stage(edit self, session: Text, change: Edit) {
+  edit draft = @open.get(session) else fail Misuse.not_open
+  draft.apply(change)
+}
+
+pub fn Store.abort(edit self, session: Text) {
+  draft = @open.swap_remove(session) else fail Misuse.not_open
+  @spare.push(draft)
+}
+
+// Ends a session's transaction, and commits it if each of its edits applies to the latest route.
+pub fn Store.commit(edit self, session: Text) -> Outcome {
+  var draft = @open.swap_remove(session) else fail Misuse.not_open
+  commit = Commit { author: session, changes: draft.changes }
+  refusal = rebase(edit draft, @history)
+  @spare.push(draft)
+
+  if refusal is some(reason) { return :refused(reason) }
+  if commit.changes.is_empty() { return :unchanged }
+
+  @append(commit) catch _ {
+    panic("edits that apply to a copy of the head apply to the head")
+  }
+
+  :committed(@version())
+}
+
+// Makes a draft's edits again, on the latest version. Trying them there and not on the head means
+// that a refused commit doesn't disturb even a label.
+fn rebase(edit draft: Draft, history: [Commit]) -> Refusal? {
+  if draft.base == history.size { return none }
+
+  changes = draft.changes
+  draft.reset(history, history.size)
+  for change in changes {
+    draft.apply(change) catch conflict { return Refusal { change, conflict } }
+  }
+
+  none
+}
+
+fn Store.append(edit self, commit: Commit) {
+  edits.apply_all(edit @head, commit.changes)
+  @history.push(commit)
+}
+
+fn Store.check_version(self, version: Size) {
+  if version > @version() { fail Misuse.no_such_version(version, @version()) }
+}

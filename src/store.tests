@@ -1,0 +1,66 @@
+import ./helpers { stops }
+import ./requests { Request }
+
+fn Store.ask(edit self, session: Text, request: Request) {
+  if not @open.has(session) { @begin(session, @version()) }
+  @stage(session, requests.plan(@draft(session).route, request))
+}
+
+fn store_of(names: Str) -> Store {
+  var store = Store.new()
+  for stop in stops(names) { store.ask("setup", :insert(stop, :end)) }
+  expect store.commit("setup") == :committed(1)
+  store
+}
+
+test "edits with different neighbors all commit, and nobody sees them early" {
+  var store = store_of("a b c d e")
+  store.ask("ann", :insert("x", :after("d")))
+  store.ask("bo", :reverse("a", "c"))
+  expect store.head.stops() == stops("a b c d e")
+
+  expect store.commit("bo") == :committed(2)
+  expect store.draft("ann").route.stops() == stops("a b c d x e")
+  expect store.commit("ann") == :committed(3)
+  expect store.head.stops() == stops("c b a d x e")
+  expect store.stops_at(2) == stops("c b a d e") and store.stops_at(0).is_empty()
+}
+
+test "a refused commit leaves none of its edits behind" {
+  var store = store_of("a b c")
+  store.ask("ann", :insert("x", :start))
+  store.ask("ann", :insert("y", :after("b")))
+  store.ask("bo", :insert("z", :before("c")))
+  expect store.commit("bo") == :committed(2)
+  expect store.commit("ann") is :refused(Refusal { conflict: :parted(_, "z"), .. })
+  expect store.head.stops() == stops("a b z c") and store.version() == 2
+}
+
+test "neighbors that were parted and came together again still hold" {
+  var store = store_of("a b")
+  store.ask("ann", :insert("x", :after("a")))
+  for request in [Request.insert("y", :after("a")), :remove("y")] {
+    store.ask("bo", request)
+    expect store.commit("bo") is :committed(_)
+  }
+
+  expect store.commit("ann") == :committed(4)
+}
+
+test "two stretches can't be moved into each other" {
+  var store = store_of("a b c d e f")
+  store.ask("ann", :move("a", "b", :after("e")))
+  store.ask("bo", :move("e", "f", :after("a")))
+  expect store.commit("ann") == :committed(2)
+  expect store.commit("bo") is :refused(_)
+  expect store.head.stops() == stops("c d e a b f")
+}
+
+test "a session has one transaction at a time, on a version that exists" {
+  var store = store_of("a")
+  expect store.commit("ann") fails Misuse.not_open
+  expect store.begin("ann", 2) fails Misuse.no_such_version(2, 1)
+  store.begin("ann", 0)
+  expect store.begin("ann", 1) fails Misuse.already_open
+  expect store.commit("ann") == :unchanged
+}
