@@ -1,0 +1,92 @@
+// Reads a line of a script. Words are quoted as in a shell, and # begins a comment.
+import shlex
+import ./requests { Place, Request }
+
+pub type Line = blank | session(name: Text, Action) | query(Query)
+pub type Action = begin(version: Size?) | request(Request) | show | commit | abort
+pub type Query = show(version: Size?) | history | labels
+
+pub table SyntaxError | message: Str {
+  not_utf8            | "the line isn't UTF-8"
+  open_quote          | "a quote isn't closed"
+  bad_line            | "expected show, history, labels, or a session's name and a colon"
+  bad_action          | "expected begin, insert, move, reverse, remove, show, commit or abort"
+  bad_begin           | "expected begin, or begin at VERSION"
+  bad_version         | "a version is a whole number, from 0"
+  bad_insert          | "expected insert STOP PLACE"
+  bad_move            | "expected move STOP PLACE, or move STOP through STOP PLACE"
+  bad_reverse         | "expected reverse STOP through STOP"
+  bad_remove          | "expected remove STOP"
+  bad_place           | "expected after STOP, before STOP, between STOP and STOP, at start or at end"
+  bad_name            | "a name can't be blank, have a space at either end or hold control characters"
+}
+
+pub fn parse(bytes: [u8]) -> Line {
+  text = bytes.utf8() else fail SyntaxError.not_utf8
+  words = shlex.split(text, skip_comments: true) else fail SyntaxError.open_quote
+  match words {
+    [] => :blank
+    ["show"] => :query(:show(none))
+    ["show", version] => :query(:show(parse_version(version)))
+    ["history"] => :query(:history)
+    ["labels"] => :query(:labels)
+    [first, ..] => {
+      name = first.strip_suffix(":") else fail SyntaxError.bad_line
+      :session(parse_name(name), parse_action(words[1..]))
+    }
+  }
+}
+
+fn parse_action(words: [Text]) -> Action {
+  match words {
+    ["begin"] => :begin(none)
+    ["begin", "at", version] => :begin(parse_version(version))
+    ["begin", ..] => fail SyntaxError.bad_begin
+    ["show"] => :show
+    ["commit"] => :commit
+    ["abort"] => :abort
+    else => :request(parse_request(words))
+  }
+}
+
+// A word's position says whether it's a keyword, so a stop can be called "end" or "through".
+fn parse_request(words: [Text]) -> Request {
+  match words {
+    ["insert", stop, ..] => :insert(parse_name(stop), parse_place(words[2..]))
+    ["insert", ..] => fail SyntaxError.bad_insert
+    ["move", first, "through", last, ..] =>
+      :move(parse_name(first), parse_name(last), parse_place(words[4..]))
+    ["move", stop, ..] => :move(parse_name(stop), parse_name(stop), parse_place(words[2..]))
+    ["move", ..] => fail SyntaxError.bad_move
+    ["reverse", first, "through", last] => :reverse(parse_name(first), parse_name(last))
+    ["reverse", ..] => fail SyntaxError.bad_reverse
+    ["remove", stop] => :remove(parse_name(stop))
+    ["remove", ..] => fail SyntaxError.bad_remove
+    else => fail SyntaxError.bad_action
+  }
+}
+
+fn parse_place(words: [Text]) -> Place {
+  match words {
+    ["at", "start"] => :start
+    ["at", "end"] => :end
+    ["after", stop] => :after(parse_name(stop))
+    ["before", stop] => :before(parse_name(stop))
+    ["between", before, "and", after] => :between(parse_name(before), parse_name(after))
+    else => fail SyntaxError.bad_place
+  }
+}
+
+fn parse_version(word: Str) -> Size {
+  number = word.parse_digits(10) else fail SyntaxError.bad_version
+  Size.of(number) else fail SyntaxError.bad_version
+}
+
+// A route is printed with one name on each line, so a name has to be visible and stay on its line.
+fn parse_name(word: Str) -> Text {
+  if word.is_empty() or word != word.trim() or word.chars.any(char => char.is_unsafe_to_print()) {
+    fail SyntaxError.bad_name
+  }
+
+  word
+}
