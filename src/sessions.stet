@@ -1,0 +1,92 @@
+// Carries out a script's lines on a store, and returns what to print. It touches no files.
+import ./edits { Conflict }
+import ./requests { BadRequest }
+import ./script { Action, Query, SyntaxError }
+import ./store { Misuse, Refusal, Store }
+import ./wording
+
+// `lost_work` means that edits were dropped without the script asking for that.
+pub data Reply { text: Text = "", lost_work: Bool = false }
+
+// A line that can't be carried out.
+pub data Mistake { message: Text }
+
+pub fn run_line(edit store: Store, line: [u8]) -> Reply {
+  dispatch(edit store, line) catch failure {
+    message: Text = match failure {
+      SyntaxError(reason) => reason.message
+      BadRequest(reason) => wording.bad_request(reason)
+      Conflict(reason) => wording.conflict(reason)
+      Misuse(reason) => wording.misuse(reason)
+    }
+
+    fail Mistake { message }
+  }
+}
+
+pub fn answer(store: Store, query: Query) -> Text {
+  match query {
+    :show(asked) => {
+      version = asked else store.version()
+      wording.walk("version {version}", store.stops_at(version))
+    }
+    :history => wording.history(store.history)
+    :labels => wording.labels(store.head)
+  }
+}
+
+// Reports the sessions that have edits left uncommitted at the end of a script.
+pub fn unfinished(store: Store) -> Reply {
+  names = store.open.filter_map((name, draft) => if draft.changes.is_empty() { none } else { name })
+  lines = names.sorted().map(name => "{name}: aborted, as the script ended without a commit\n")
+  Reply { text: lines.join(""), lost_work: not lines.is_empty() }
+}
+
+fn dispatch(edit store: Store, line: [u8]) -> Reply {
+  match script.parse(line) {
+    :blank => Reply {}
+    :query(query) => Reply { text: answer(store, query) }
+    :session(name, action) => {
+      reply = act(edit store, name, action)
+      Reply { ..reply, text: "{name}: {reply.text}" }
+    }
+  }
+}
+
+fn act(edit store: Store, session: Text, action: Action) -> Reply {
+  text: Text = match action {
+    :begin(asked) => {
+      version = asked else store.version()
+      store.begin(session, version)
+      "began at version {version}\n"
+    }
+    :request(request) => {
+      change = requests.plan(store.draft(session).route, request)
+      store.stage(session, change)
+      "will {wording.describe(change)}\n"
+    }
+    :show => {
+      draft = store.draft(session)
+      heading = "version {draft.base} with {draft.changes.size.with_noun("edit")}"
+      wording.walk(heading, draft.route.stops())
+    }
+    :abort => {
+      store.abort(session)
+      "aborted\n"
+    }
+    :commit => match store.commit(session) {
+      :committed(version) => "committed version {version}\n"
+      :unchanged => "nothing to commit\n"
+      :refused(refusal) => return Reply { text: explain(refusal), lost_work: true }
+    }
+  }
+
+  Reply { text }
+}
+
+fn explain(refusal: Refusal) -> Text {
+  var text = "conflict, so nothing was committed\n"
+  text.add("  wanted to {wording.describe(refusal.change)}\n")
+  text.add("  but now {wording.conflict(refusal.conflict)}\n")
+  text
+}

@@ -1,0 +1,78 @@
+fn run(edit store: Store, lines: Str) -> Text {
+  var output = ""
+  for line in lines.split(';') { output.add(run_line(edit store, line).text) }
+  output
+}
+
+fn store_of(names: Str) -> Store {
+  var store = Store.new()
+  inserts = names.words().map(name => "setup: insert {name} at end;").join("")
+  _ = run(edit store, "setup: begin; {inserts} setup: commit")
+  store
+}
+
+test "a session sees its own edits, and each version stays as it was" {
+  var store = store_of("a b c")
+  expect run(edit store, "ann: begin; ann: move a at end; ann: remove b; ann: show; ann: commit")
+    == """
+      ann: began at version 1
+      ann: will move "a" from between the start and "b" to between "c" and the end
+      ann: will remove "b" from between the start and "c"
+      ann: version 1 with 2 edits: 2 stops
+        1. c
+        2. a
+      ann: committed version 2
+
+      """
+  expect run(edit store, "show") == "version 2: 2 stops\n  1. c\n  2. a\n"
+  expect run(edit store, "show 1") == "version 1: 3 stops\n  1. a\n  2. b\n  3. c\n"
+}
+
+test "history and labels" {
+  var store = store_of("a")
+  expect run(edit store, "history; labels") == """
+    version 1 by setup
+      insert "a" between the start and the end
+    800000000000000 a
+
+    """
+}
+
+test "a conflict names the stops" {
+  var store = store_of("a b c")
+  _ = run(edit store, "ann: begin; ann: insert x after a")
+  _ = run(edit store, "bo: begin; bo: reverse b through c; bo: commit")
+  expect run(edit store, "ann: commit") == """
+    ann: conflict, so nothing was committed
+      wanted to insert "x" between "a" and "b"
+      but now "a" is followed by "c", not "b"
+
+    """
+}
+
+test "only a transaction with edits counts as unfinished" {
+  var store = store_of("a")
+  _ = run(edit store, "ann: begin; bo: begin; bo: remove a")
+  expect unfinished(store)
+    == Reply { text: "bo: aborted, as the script ended without a commit\n", lost_work: true }
+  expect run(edit store, "bo: abort") == "bo: aborted\n"
+  expect unfinished(store) == Reply {}
+}
+
+table Slip | line: Str                       | message: Str {
+  syntax   | "ann: remove"                   | "expected remove STOP"
+  missing  | "ann: remove z"                 | `"z" isn't on the route`
+  twice    | "ann: insert a at end"          | `"a" is already on the route`
+  apart    | "ann: insert x between a and c" | `"a" is followed by "b", not "c"`
+  inside   | "ann: move a through b after b" | `"b" is in the stretch that's being moved`
+  backward | "ann: reverse c through a"      | `"a" comes before "c", so name the stretch the other way around`
+  reopened | "ann: begin"                    | "this session has already begun a transaction"
+  unopened | "bo: commit"                    | "this session has to begin a transaction first"
+  future   | "show 2"                        | "there is no version 2: the latest is 1"
+}
+
+test "each mistake is explained" {
+  slip = each(Slip.all)
+  var store = store_of("a b c")
+  expect run(edit store, "ann: begin; {slip.line}") fails e and e.message == slip.message
+}
