@@ -8,10 +8,16 @@ pub type Store {
   pub readonly history: List<Commit> = [],
   pub readonly open: Map<Text, Draft> = Map(),
 
+  // What has happened since the journal was last written.
+  unsaved: List<Record> = [],
+
   // The drafts of finished transactions. Bringing one up to date costs only the edits that it has
   // missed, where a new one would be a copy of the whole route.
   spare: List<Draft> = [],
 }
+
+// Replaying a store's records in order rebuilds it, apart from its open transactions.
+pub type Record = | commit(Commit)
 
 pub type Misuse = already_open | not_open | no_such_version(asked: Size, latest: Size)
 
@@ -65,10 +71,12 @@ pub fn Store.commit(edit self, session: Text) -> Outcome {
   if refusal is some(reason) { return :refused(reason) }
   if commit.changes.is_empty() { return :unchanged }
 
-  @append(commit) catch _ {
+  record = Record.commit(commit)
+  @replay(record) catch _ {
     panic("edits that apply to a copy of the head apply to the head")
   }
 
+  @unsaved.push(record)
   :committed(@version())
 }
 
@@ -86,9 +94,16 @@ fn rebase(edit draft: Draft, history: [Commit]) -> Refusal? {
   none
 }
 
-fn Store.append(edit self, commit: Commit) {
-  edits.apply_all(edit @head, commit.changes)
-  @history.push(commit)
+pub fn Store.take_unsaved(edit self) -> List<Record> { @unsaved.take() }
+
+// Fails with a Conflict if the record doesn't apply to the latest route.
+pub fn Store.replay(edit self, record: Record) {
+  match record {
+    :commit(commit) => {
+      edits.apply_all(edit @head, commit.changes)
+      @history.push(commit)
+    }
+  }
 }
 
 fn Store.check_version(self, version: Size) {
