@@ -69,6 +69,15 @@ pub fn Edit.inverse(self) -> Edit {
   }
 }
 
+// Returns the stops that get new labels from this edit.
+pub fn Edit.placed(self) -> List<Stop> {
+  match self {
+    :insert(stop, _) => [stop]
+    :remove(_, _) => []
+    :move(stretch, _, _) | :reverse(stretch, _) => stretch
+  }
+}
+
 pub fn check_present(route: Route, stop: Stop?) {
   if stop is some(named) and not route.has(named) { fail Conflict.missing(named) }
 }

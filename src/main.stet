@@ -62,15 +62,24 @@ fn run_script(folder: Path, take input: io.Reader) -> Exit {
       fail BadLine { number, message: mistake.message }
     }
 
-    // A commit has to be saved before it's reported.
+    // A commit has to be saved before it's reported. New labels wait to be saved with one, so that
+    // relabeling has no write of its own that could fail while transactions are open.
     if store.version() > saved_version { log.save(edit store) }
     io.write_stdout(reply.text)
     lost_work = lost_work or reply.lost_work
+    _ = store.relabel_next()
   }
 
   ending = sessions.unfinished(store)
   io.write_stdout(ending.text)
+  finish_relabeling(edit store, edit log)
   if lost_work or ending.lost_work { :lost_work } else { :done }
+}
+
+// If this isn't saved, the route keeps its old labels, and the next run finds the same crowding.
+fn finish_relabeling(edit store: Store, edit log: Journal) {
+  while store.relabel_next() {}
+  log.save(edit store) catch _ { Log.line("walk: the new labels couldn't be saved") }
 }
 
 fn print_answer(folder: Path, query: Query) -> Exit {

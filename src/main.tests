@@ -49,3 +49,21 @@ test "a missing script or route exits with 3, and creates nothing" with scenario
       == CommandResult { exit_code: 3, stderr: "walk: there is no route in that folder\n" }
   })
 }
+
+// A transaction that leaves the labels after "a" crowded.
+fn crowding() -> Text {
+  inserts = List.filled_by(30, number => "bo: insert {number} after a;").join("")
+  "bo: begin; {inserts} bo: commit;"
+}
+
+test "crowded labels are spread out between lines, and last to the next run" with scenarios {
+  with_route(() => {
+    output = run("{crowding()} ;;;;;; {each("", "relabel")}; labels").stdout
+    listing = run_command("labels hill").stdout
+    expect output.ends_with(listing)
+
+    labels = listing.lines().filter_map(line => line.cut(' ').0.parse_digits(16))
+    expect labels.size == 32
+    for at in 1..32 { expect labels[at] - labels[at - 1] > 256 }
+  })
+}

@@ -2,14 +2,14 @@
 import shlex
 import ./requests { Place, Request }
 
-pub type Line = blank | session(name: Text, Action) | query(Query)
+pub type Line = blank | session(name: Text, Action) | query(Query) | relabel
 pub type Action = begin(version: Size?) | request(Request) | show | commit | abort
 pub type Query = show(version: Size?) | history | labels
 
 pub table SyntaxError | message: Str {
   not_utf8            | "the line isn't UTF-8"
   open_quote          | "a quote isn't closed"
-  bad_line            | "expected show, history, labels, or a session's name and a colon"
+  bad_line            | "expected show, history, labels, relabel, or a session's name and a colon"
   bad_action          | "expected begin, insert, move, reverse, remove, show, commit or abort"
   bad_begin           | "expected begin, or begin at VERSION"
   bad_version         | "a version is a whole number, from 0"
@@ -30,6 +30,7 @@ pub fn parse(bytes: [u8]) -> Line {
     ["show", version] => :query(:show(parse_version(version)))
     ["history"] => :query(:history)
     ["labels"] => :query(:labels)
+    ["relabel"] => :relabel
     [first, ..] => {
       name = first.strip_suffix(":") else fail SyntaxError.bad_line
       :session(parse_name(name), parse_action(words[1..]))

@@ -46,6 +46,10 @@ fn dispatch(edit store: Store, line: [u8]) -> Reply {
   match script.parse(line) {
     :blank => Reply {}
     :query(query) => Reply { text: answer(store, query) }
+    :relabel => {
+      store.relabel_all()
+      Reply { text: "relabeled every stop\n" }
+    }
     :session(name, action) => {
       reply = act(edit store, name, action)
       Reply { ..reply, text: "{name}: {reply.text}" }

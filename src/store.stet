@@ -8,6 +8,9 @@ pub type Store {
   pub readonly history: List<Commit> = [],
   pub readonly open: Map<Text, Draft> = Map(),
 
+  // Stops that a commit left crowded, and that the background relabeling hasn't looked at yet.
+  crowded: Deque<Stop> = Deque(),
+
   // What has happened since the journal was last written.
   unsaved: List<Record> = [],
 
@@ -17,7 +20,7 @@ pub type Store {
 }
 
 // Replaying a store's records in order rebuilds it, apart from its open transactions.
-pub type Record = | commit(Commit)
+pub type Record = commit(Commit) | relabel_around(Stop) | relabel_all
 
 pub type Misuse = already_open | not_open | no_such_version(asked: Size, latest: Size)
 
@@ -94,6 +97,25 @@ fn rebase(edit draft: Draft, history: [Commit]) -> Refusal? {
   none
 }
 
+// Does one step of background work, which relabels one crowded stretch. Returns false if there was
+// none to do.
+pub fn Store.relabel_next(edit self) -> Bool {
+  while @crowded.pop_front() is some(stop) {
+    if @head.is_crowded(stop) {
+      _ = @head.relabel_around(stop)
+      @unsaved.push(:relabel_around(stop))
+      return true
+    }
+  }
+
+  false
+}
+
+pub fn Store.relabel_all(edit self) {
+  @head.relabel_all()
+  @unsaved.push(:relabel_all)
+}
+
 pub fn Store.take_unsaved(edit self) -> List<Record> { @unsaved.take() }
 
 // Fails with a Conflict if the record doesn't apply to the latest route.
@@ -102,7 +124,15 @@ pub fn Store.replay(edit self, record: Record) {
     :commit(commit) => {
       edits.apply_all(edit @head, commit.changes)
       @history.push(commit)
+      for stop in commit.changes.flat_map(change => change.placed()) {
+        if @head.is_crowded(stop) { @crowded.push_back(stop) }
+      }
     }
+    :relabel_around(stop) => {
+      edits.check_present(@head, stop)
+      _ = @head.relabel_around(stop)
+    }
+    :relabel_all => @head.relabel_all()
   }
 }
 

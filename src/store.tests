@@ -64,3 +64,40 @@ test "a session has one transaction at a time, on a version that exists" {
   expect store.begin("ann", 1) fails Misuse.already_open
   expect store.commit("ann") == :unchanged
 }
+
+fn Store.labels(self) -> List<Int> { @head.stops().map(stop => @head.label(stop)) }
+
+// Commits enough insertions just after a stop to crowd the labels there.
+fn Store.crowd(edit self, stop: Stop) {
+  for number in 0..30 { @ask("bo", :insert("{stop}{number}", :after(stop))) }
+  expect @commit("bo") is :committed(_) and @head.is_crowded(stop)
+}
+
+test "relabeling goes a stretch at a time, and spares a transaction on those very stops" {
+  var store = store_of("a b c d")
+  store.ask("ann", :insert("x", :before("b")))
+  store.crowd("b")
+  store.crowd("c")
+  order = store.head.stops()
+  label = store.head.label("b")
+
+  expect store.relabel_next()
+  expect store.head.label("b") != label and store.head.is_crowded("c")
+  while store.relabel_next() {}
+  expect store.head.stops() == order and not order.any(stop => store.head.is_crowded(stop))
+
+  store.relabel_all()
+  expect store.commit("ann") == :committed(4)
+}
+
+test "replaying the records gives the same labels, and resumes unfinished relabeling" {
+  var store = store_of("a b c"), replayed = Store.new()
+  store.crowd("a")
+  store.crowd("b")
+  expect store.relabel_next()
+  for record in store.take_unsaved() { replayed.replay(record) }
+  expect replayed.labels() == store.labels()
+
+  expect store.relabel_next() and replayed.relabel_next()
+  expect replayed.labels() == store.labels()
+}
