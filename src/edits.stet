@@ -102,6 +102,6 @@ fn take_out(edit route: Route, stops: [Stop], from: Gap) {
 }
 
 // Of stops that fill a gap, returns the pair of neighbors that meet just before position `at`.
-fn link(stops: [Stop], gap: Gap, at: Int) -> Gap {
+pub fn link(stops: [Stop], gap: Gap, at: Int) -> Gap {
   Gap { before: stops.get(at - 1) else gap.before, after: stops.get(at) else gap.after }
 }

@@ -1,4 +1,5 @@
 // Carries out a script's lines on a store, and returns what to print. It touches no files.
+import ./blame
 import ./edits { Conflict }
 import ./requests { BadRequest }
 import ./script { Action, Query, SyntaxError }
@@ -81,16 +82,21 @@ fn act(edit store: Store, session: Text, action: Action) -> Reply {
     :commit => match store.commit(session) {
       :committed(version) => "committed version {version}\n"
       :unchanged => "nothing to commit\n"
-      :refused(refusal) => return Reply { text: explain(refusal), lost_work: true }
+      :refused(refusal) => return Reply { text: explain(store, refusal), lost_work: true }
     }
   }
 
   Reply { text }
 }
 
-fn explain(refusal: Refusal) -> Text {
+fn explain(store: Store, refusal: Refusal) -> Text {
+  // The edit applied to the session's snapshot, so only a later commit can have spoiled it.
+  cause = blame.find_cause(store.history, refusal.conflict) else panic("a conflict has a cause")
+
   var text = "conflict, so nothing was committed\n"
   text.add("  wanted to {wording.describe(refusal.change)}\n")
   text.add("  but now {wording.conflict(refusal.conflict)}\n")
+  text.add("  because of version {cause.version} by {cause.author}: ")
+  text.add("{wording.describe(cause.change)}\n")
   text
 }

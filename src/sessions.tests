@@ -46,8 +46,26 @@ test "a conflict names the stops" {
     ann: conflict, so nothing was committed
       wanted to insert "x" between "a" and "b"
       but now "a" is followed by "c", not "b"
+      because of version 2 by bo: reverse "b" through "c" between "a" and the end
 
     """
+}
+
+table Rival | line: Str           | finding: Str {
+  inserts   | "insert y before b" | `"a" is followed by "y", not "b"`
+  moves_in  | "move d after a"    | `"a" is followed by "d", not "b"`
+  moves_out | "move a at end"     | `"a" is followed by the end, not "b"`
+  removes   | "remove b"          | `"b" isn't on the route`
+  same_name | "insert x at end"   | `"x" is already on the route`
+}
+
+test "a conflict is blamed on the commit that caused it, and not on a later one" {
+  rival = each(Rival.all)
+  var store = store_of("a b c d")
+  _ = run(edit store, "ann: begin; ann: insert x after a; bo: begin; bo: {rival.line}; bo: commit")
+  _ = run(edit store, "cy: begin; cy: insert z at start; cy: commit")
+  expect run(edit store, "ann: commit")
+    .contains("now {rival.finding}\n  because of version 2 by bo")
 }
 
 test "only a transaction with edits counts as unfinished" {
