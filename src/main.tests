@@ -1,5 +1,8 @@
 // These tests run the real main on a simulated machine.
-import server/scenarios { CommandResult, run_command }
+import server/scenarios {
+  CommandResult, check_all_or_nothing, check_concurrent, power_loss, read_file_bytes, run_command,
+  set_disk_fault, start_command, wait, write_file,
+}
 
 const setup = "ann: begin\nann: insert a at end\nann: insert b at end\nann: commit\n"
 const first_version = "version 1: 2 stops\n  1. a\n  2. b\n"
@@ -65,5 +68,74 @@ test "crowded labels are spread out between lines, and last to the next run" wit
     labels = listing.lines().filter_map(line => line.cut(' ').0.parse_digits(16))
     expect labels.size == 32
     for at in 1..32 { expect labels[at] - labels[at - 1] > 256 }
+  })
+}
+
+test "whatever fails, a commit is saved whole or not at all" with scenarios {
+  // Beginning at version 1 makes the script harmless to run twice.
+  script = "bo: begin at 1\nbo: insert x after a\nbo: move a at end\nbo: commit\n"
+  with_route(() => check_all_or_nothing("run hill", input: script, reads: ["history hill"]))
+}
+
+test "whatever fails amid commits and relabeling, reported versions survive" with scenarios {
+  script = "{crowding()} bo: begin; bo: reverse a through b; bo: commit; relabel"
+  with_route(() => {
+    // The folder "dale" shows what each version should be.
+    expect run_command("run dale", input: setup + script.replace(";", "\n")).exit_code == 0
+    output = simulate(() => run(script)).stdout
+
+    // The next run carries on from what it finds, and that has to outlast a power cut too.
+    expect run("cy: begin; cy: insert z at end; cy: commit").exit_code == 0
+    power_loss()
+
+    history = run_command("history hill").stdout
+    saved = history.count("by bo")
+    expect output.count("committed") <= saved <= output.count("committed") + 1
+    expect history.contains("version {saved + 2} by cy")
+    for version in 0..=saved + 1 {
+      expect run_command("show hill {version}") == run_command("show dale {version}")
+    }
+  })
+}
+
+test "a full disk stops a commit, and only postpones relabeling" with scenarios {
+  with_route(() => {
+    (script, exit_code, complaint) = each(
+      ("bo: begin\nbo: remove a\nbo: commit\n", 3, "walk: version 2 wasn't saved"),
+      ("relabel\n", 0, "walk: the new labels couldn't be saved"),
+    )
+    process = start_command("run hill")
+    wait(1s)
+    set_disk_fault(:full)
+    process.type_text(script)
+    process.close_input()
+    expect process.wait_for_exit(1m) == exit_code and process.stderr().contains(complaint)
+    expect not process.stdout().contains("committed")
+    expect run_command("show hill").stdout == first_version
+  })
+}
+
+test "two commands at once act as if one ran after the other" with scenarios {
+  with_route(
+    () => check_concurrent(
+      "run hill",
+      each("run hill", "show hill"),
+      reads: ["history hill"],
+      busy: ["another run"],
+      first_input: "bo: begin\nbo: insert x after a\nbo: commit\n",
+      second_input: "cy: begin\ncy: insert y after a\ncy: commit\n",
+    )
+  )
+}
+
+test "a damaged log is refused, and not read as a shorter history" with scenarios {
+  with_route(() => {
+    expect run("bo: begin; bo: remove a; bo: commit").exit_code == 0
+    for path in ["hill/route.0", "hill/route.1"] {
+      write_file(path, (read_file_bytes(path) else []).replace("ann", "anx"))
+    }
+
+    outcome = run_command(each("show hill", "run hill"))
+    expect outcome.exit_code == 3 and outcome.stdout == "" and outcome.stderr.contains("damaged")
   })
 }
