@@ -1,6 +1,9 @@
 // Edits to a route. Each names the neighbors that it relies on, and applies to any route in which
 // they still hold, wherever they are in it and whatever their labels.
+import ./order { are_new, cut, cutting, has_no_repeats, position, slot_after, spliced, splicing }
 import ./route { Route, Stop }
+
+part proofs/edits
 
 // Two neighbors, in walking order. A none is the start or the end of the route.
 pub data Gap { before: Stop?, after: Stop? }
@@ -20,8 +23,51 @@ pub type Conflict =
   | duplicate(Stop)
   | parted(neighbors: Gap, follower: Stop?)  // `follower` is what comes after the first of them.
 
+// True if the walk goes from `gap.before` through exactly these stops to `gap.after`.
+pub spec fn fills(walk: [Stop], stops: [Stop], gap: Gap) -> Bool {
+  at = slot_after(walk, gap.before)
+  at + stops.size <= walk.size
+    and walk.get(at - 1) == gap.before
+    and walk[at..at + stops.size] == stops
+    and walk.get(at + stops.size) == gap.after
+}
+
+pub spec fn are_neighbors(walk: [Stop], gap: Gap) -> Bool { fills(walk, [], gap) }
+
+pub spec fn added(walk: [Stop], stops: [Stop], gap: Gap) -> [Stop] {
+  spliced(walk, slot_after(walk, gap.before), stops)
+}
+
+pub spec fn removed(walk: [Stop], stops: [Stop], gap: Gap) -> [Stop] {
+  cut(walk, slot_after(walk, gap.before), slot_after(walk, gap.before) + stops.size)
+}
+
+// True if all that an edit relies on holds in a walk. Labels play no part in this.
+pub spec fn holds(walk: [Stop], change: Edit) -> Bool {
+  match change {
+    :insert(stop, into) => position(walk, stop) < 0 and are_neighbors(walk, into)
+    :remove(stop, from) => fills(walk, [stop], from)
+    :move(stretch, from, into) =>
+      fills(walk, stretch, from) and are_neighbors(removed(walk, stretch, from), into)
+    :reverse(stretch, within) => fills(walk, stretch, within)
+  }
+}
+
+pub spec fn edited(walk: [Stop], change: Edit) -> [Stop] {
+  match change {
+    :insert(stop, into) => added(walk, [stop], into)
+    :remove(stop, from) => removed(walk, [stop], from)
+    :move(stretch, from, into) => added(removed(walk, stretch, from), stretch, into)
+    :reverse(stretch, within) => added(removed(walk, stretch, within), stretch.reversed(), within)
+  }
+}
+
 // Applies an edit, or fails with a Conflict and leaves the order as it was.
 pub fn apply(edit route: Route, change: Edit) {
+  spec was = (old route).order()
+  claim succeeds == holds(was, change)
+  claim route.order() == if succeeds { edited(was, change) } else { was }
+
   match change {
     :insert(stop, into) => {
       if route.has(stop) { fail Conflict.duplicate(stop) }
@@ -37,7 +83,32 @@ pub fn apply(edit route: Route, change: Edit) {
     }
     :reverse(stretch, within) => {
       take_out(edit route, stretch, within)
+      proof reversing(stretch, route.order())
       route.put(stretch.reversed(), after: within.before)
+    }
+  }
+}
+
+// No edit loses a stop or brings one in, apart from the one that it removes or inserts.
+pub proof fn no_stop_is_lost(walk: [Stop], change: Edit, stop: Stop) {
+  require has_no_repeats(walk) and holds(walk, change)
+  claim (position(edited(walk, change), stop) >= 0) == match change {
+    :insert(named, _) if named == stop => true
+    :remove(named, _) if named == stop => false
+    else => position(walk, stop) >= 0
+  }
+
+  match change {
+    :insert(named, into) => adding(walk, [named], into)
+    :remove(named, from) => removing(walk, [named], from)
+    :move(stretch, from, into) => {
+      removing(walk, stretch, from)
+      adding(removed(walk, stretch, from), stretch, into)
+    }
+    :reverse(stretch, within) => {
+      removing(walk, stretch, within)
+      reversing(stretch, removed(walk, stretch, within))
+      adding(removed(walk, stretch, within), stretch.reversed(), within)
     }
   }
 }
@@ -79,25 +150,52 @@ pub fn Edit.placed(self) -> List<Stop> {
 }
 
 pub fn check_present(route: Route, stop: Stop?) {
+  claim fails == (stop is some(named) and position(route.order(), named) < 0)
+
   if stop is some(named) and not route.has(named) { fail Conflict.missing(named) }
 }
 
 fn check_neighbors(route: Route, gap: Gap) {
+  claim succeeds == are_neighbors(route.order(), gap)
+
   check_present(route, gap.before)
   check_present(route, gap.after)
   follower = route.next(gap.before)
   if follower != gap.after { fail Conflict.parted(gap, follower) }
 }
 
+fn check_stretch(route: Route, stops: [Stop], gap: Gap) {
+  claim succeeds == fills(route.order(), stops, gap)
+
+  proof links_make_a_stretch(route.order(), stops, gap)
+  for at in 0..stops.size + 1 {
+    invariant every i in 0..at { are_neighbors(route.order(), link(stops, gap, i)) }
+
+    check_neighbors(route, link(stops, gap, at))
+  }
+}
+
 fn put(edit route: Route, stops: [Stop], into: Gap) {
+  proved require are_new(stops, route.order())
+  spec was = (old route).order()
+  claim succeeds == are_neighbors(was, into)
+  claim route.order() == if succeeds { added(was, stops, into) } else { was }
+
   check_neighbors(route, into)
   route.put(stops, after: into.before)
 }
 
 fn take_out(edit route: Route, stops: [Stop], from: Gap) {
   require stops.size > 0
+  spec was = (old route).order()
+  claim succeeds == fills(was, stops, from)
+  claim route.order() == if succeeds { removed(was, stops, from) } else { was }
+  claim if succeeds {
+    are_new(stops, route.order()) and added(route.order(), stops, from) == was
+  }
 
-  for at in 0..=stops.size { check_neighbors(route, link(stops, from, at)) }
+  check_stretch(route, stops, from)
+  proof removing(was, stops, from)
   route.take_out(stops[0], stops[stops.size - 1])
 }
 

@@ -18,6 +18,9 @@ pub fn Span.size(self) -> Int { @high - @low }
 
 // Returns the part of a free span that `count` new stops should be spread over.
 pub fn Span.part_for(self, count: Size) -> Span {
+  claim @low <= result.low and result.high <= @high
+  claim if count <= @size() { count <= result.size() }
+
   if @size() / stride <= count { return self }
 
   size = count * stride
@@ -38,8 +41,10 @@ fn is_roomy(window: Span, count: Int) -> Bool {
 }
 
 // Returns the smallest aligned window around `label` in which its stops would have plenty of room.
-pub fn roomy_window(label: Int, count_in: fn(Span) -> Int) -> Span {
+pub fn roomy_window(label: Int, count_in: pure fn(Span) -> Int) -> Span {
   require 0 <= label < limit
+  claim result.low <= label < result.high
+  claim result.size() == limit or count_in(result) <= result.size()
 
   for level in 0..levels {
     size = 1 << level
