@@ -44,6 +44,7 @@ pub spec fn removed(walk: [Stop], stops: [Stop], gap: Gap) -> [Stop] {
 
 // True if all that an edit relies on holds in a walk. Labels play no part in this.
 pub spec fn holds(walk: [Stop], change: Edit) -> Bool {
+  opaque
   match change {
     :insert(stop, into) => position(walk, stop) < 0 and are_neighbors(walk, into)
     :remove(stop, from) => fills(walk, [stop], from)
@@ -54,12 +55,40 @@ pub spec fn holds(walk: [Stop], change: Edit) -> Bool {
 }
 
 pub spec fn edited(walk: [Stop], change: Edit) -> [Stop] {
+  opaque
   match change {
     :insert(stop, into) => added(walk, [stop], into)
     :remove(stop, from) => removed(walk, [stop], from)
     :move(stretch, from, into) => added(removed(walk, stretch, from), stretch, into)
     :reverse(stretch, within) => added(removed(walk, stretch, within), stretch.reversed(), within)
   }
+}
+
+pub spec fn undone(walk: [Stop], change: Edit) -> [Stop] {
+  opaque
+  match change {
+    :insert(stop, into) => removed(walk, [stop], into)
+    :remove(stop, from) => added(walk, [stop], from)
+    :move(stretch, from, into) => added(removed(walk, stretch, into), stretch, from)
+    :reverse(stretch, within) => added(removed(walk, stretch.reversed(), within), stretch, within)
+  }
+}
+
+// True if each edit holds once those before it have been made.
+pub spec fn all_hold(walk: [Stop], changes: [Edit]) -> Bool {
+  last = changes.last() else return true
+  earlier = changes[..changes.size - 1]
+  all_hold(walk, earlier) and holds(all_edited(walk, earlier), last)
+}
+
+pub spec fn all_edited(walk: [Stop], changes: [Edit]) -> [Stop] {
+  last = changes.last() else return walk
+  edited(all_edited(walk, changes[..changes.size - 1]), last)
+}
+
+pub spec fn all_undone(walk: [Stop], changes: [Edit]) -> [Stop] {
+  last = changes.last() else return walk
+  all_undone(undone(walk, last), changes[..changes.size - 1])
 }
 
 // Applies an edit, or fails with a Conflict and leaves the order as it was.
@@ -89,6 +118,17 @@ pub fn apply(edit route: Route, change: Edit) {
   }
 }
 
+// An insertion between two stops needs them side by side, and leaves the new stop touching both.
+pub proof fn insertion_lands_between(walk: [Stop], stop: Stop, before: Stop, after: Stop) {
+  spec change = Edit.insert(stop, Gap { before, after })
+  spec at = position(walk, before)
+
+  require holds(walk, change)
+
+  claim walk.get(at) == before and walk.get(at + 1) == after
+  claim edited(walk, change) == walk[..at] + [before, stop, after] + walk[at + 2..]
+}
+
 // No edit loses a stop or brings one in, apart from the one that it removes or inserts.
 pub proof fn no_stop_is_lost(walk: [Stop], change: Edit, stop: Stop) {
   require has_no_repeats(walk) and holds(walk, change)
@@ -115,8 +155,16 @@ pub proof fn no_stop_is_lost(walk: [Stop], change: Edit, stop: Stop) {
 
 // Applies all of the edits, or fails with the first Conflict and leaves the order as it was.
 pub fn apply_all(edit route: Route, changes: [Edit]) {
+  spec was = (old route).order()
+  claim succeeds == all_hold(was, changes)
+  claim route.order() == if succeeds { all_edited(was, changes) } else { was }
+
   for done, change in changes {
+    invariant all_hold(was, changes[..done]) and route.order() == all_edited(was, changes[..done])
+
+    proof one_more_edit(was, changes, done)
     apply(edit route, change) catch conflict {
+      proof undoing_all(was, changes[..done])
       undo_all(edit route, changes[..done])
       fail conflict
     }
@@ -125,13 +173,19 @@ pub fn apply_all(edit route: Route, changes: [Edit]) {
 
 // Takes back the edits that were last applied.
 pub fn undo_all(edit route: Route, changes: [Edit]) {
-  for change in reverse changes {
+  claim route.order() == all_undone((old route).order(), changes)
+
+  for left, change in reverse changes {
+    invariant all_undone(route.order(), changes[..left]) == all_undone((old route).order(), changes)
+
     apply(edit route, change.inverse()) catch _ { panic("the latest edit can be taken back") }
   }
 }
 
 // Returns the edit that takes this one back.
 pub fn Edit.inverse(self) -> Edit {
+  claim every walk: [Stop] { edited(walk, result) == undone(walk, self) }
+
   match self {
     :insert(stop, gap) => :remove(stop, gap)
     :remove(stop, gap) => :insert(stop, gap)

@@ -1,6 +1,7 @@
 // The engine: the latest route, the commits that led to it, and each session's open transaction.
-import ./drafts { Commit, Draft }
-import ./edits { Conflict, Edit }
+import ./drafts { Commit, Draft, is_valid, order_after }
+import ./edits { Conflict, Edit, all_edited, all_hold }
+import ./order { has_no_repeats }
 import ./route { Route, Stop }
 
 pub type Store {
@@ -18,6 +19,15 @@ pub type Store {
   // missed, where a new one would be a copy of the whole route.
   spare: List<Draft> = [],
 }
+  // Nothing is ever committed unless its neighbors held, and only commits decide the order.
+  claim is_valid(@history) and @head.order() == order_after(@history)
+
+  // A session sees the version that it began at, with its own edits and nobody else's.
+  claim every _, draft in @open { draft.follows(@history) }
+  claim every draft in @spare { draft.follows(@history) }
+
+  // A version never changes once it's made.
+  claim every method { (old @history).is_prefix_of(@history) }
 
 // Replaying a store's records in order rebuilds it, apart from its open transactions.
 pub type Record = commit(Commit) | relabel_around(Stop) | relabel_all
@@ -29,11 +39,22 @@ pub type Outcome = committed(version: Size) | unchanged | refused(Refusal)
 // The first of a transaction's edits that doesn't apply to the latest route.
 pub data Refusal { change: Edit, conflict: Conflict }
 
+spec fn spares_other_sessions(was: Store, now: Store, session: Text) -> Bool {
+  every other: Text {
+    other == session or identical(now.open.get(other), was.open.get(other))
+  }
+}
+
 pub fn Store.new() -> Store { Store { head: Route.new() } }
 
 pub fn Store.version(self) -> Size { @history.size }
 
 pub fn Store.stops_at(self, version: Size) -> List<Stop> {
+  claim succeeds == (version <= @history.size)
+  claim if succeeds {
+    result == order_after(@history[..version]) and has_no_repeats(result)
+  }
+
   @check_version(version)
   var draft = Draft.new(@version(), @head)
   draft.reset(@history, version)
@@ -45,6 +66,12 @@ pub fn Store.draft(self, session: Text) -> read Draft {
 }
 
 pub fn Store.begin(edit self, session: Text, version: Size) {
+  claim if succeeds {
+    @open.get(session) is some(begun) and begun.base == version and begun.changes.is_empty()
+  }
+
+  claim @history == old @history and spares_other_sessions(old self, self, session)
+
   if @open.has(session) { fail Misuse.already_open }
   @check_version(version)
 
@@ -55,17 +82,38 @@ pub fn Store.begin(edit self, session: Text, version: Size) {
 
 // Edits a session's own snapshot. Fails with a Conflict if the edit doesn't even apply to that.
 pub fn Store.stage(edit self, session: Text, change: Edit) {
+  claim if succeeds and (old @open).get(session) is some(was) {
+    @open.get(session) is some(now)
+      and now.base == was.base
+      and now.changes == was.changes + [change]
+  }
+
+  claim @history == old @history and spares_other_sessions(old self, self, session)
+
   edit draft = @open.get(session) else fail Misuse.not_open
   draft.apply(change)
 }
 
 pub fn Store.abort(edit self, session: Text) {
+  claim @history == old @history and spares_other_sessions(old self, self, session)
+
   draft = @open.swap_remove(session) else fail Misuse.not_open
   @spare.push(draft)
 }
 
 // Ends a session's transaction, and commits it if each of its edits applies to the latest route.
 pub fn Store.commit(edit self, session: Text) -> Outcome {
+  claim succeeds == (old @open).has(session)
+  claim spares_other_sessions(old self, self, session)
+  claim if succeeds and (old @open).get(session) is some(ended) {
+    match result {
+      :committed(version) => version == @history.size
+        and @history == old @history + [Commit { author: session, changes: ended.changes }]
+      :unchanged => @history == old @history and ended.changes.is_empty()
+      :refused(_) => @history == old @history and not all_hold(order_after(@history), ended.changes)
+    }
+  }
+
   var draft = @open.swap_remove(session) else fail Misuse.not_open
   commit = Commit { author: session, changes: draft.changes }
   refusal = rebase(edit draft, @history)
@@ -86,11 +134,20 @@ pub fn Store.commit(edit self, session: Text) -> Outcome {
 // Makes a draft's edits again, on the latest version. Trying them there and not on the head means
 // that a refused commit doesn't disturb even a label.
 fn rebase(edit draft: Draft, history: [Commit]) -> Refusal? {
+  proved require is_valid(history) and draft.follows(history)
+  claim (result is none) == all_hold(order_after(history), old draft.changes)
+  claim draft.follows(history)
+
   if draft.base == history.size { return none }
 
   changes = draft.changes
   draft.reset(history, history.size)
-  for change in changes {
+  for done, change in changes {
+    invariant draft.follows(history)
+      and draft.base == history.size
+      and draft.changes == changes[..done]
+
+    proof edits.one_more_edit(order_after(history), changes, done)
     draft.apply(change) catch conflict { return Refusal { change, conflict } }
   }
 
@@ -100,6 +157,8 @@ fn rebase(edit draft: Draft, history: [Commit]) -> Refusal? {
 // Does one step of background work, which relabels one crowded stretch. Returns false if there was
 // none to do.
 pub fn Store.relabel_next(edit self) -> Bool {
+  claim @history == old @history and identical(@open, old @open)
+
   while @crowded.pop_front() is some(stop) {
     if @head.is_crowded(stop) {
       _ = @head.relabel_around(stop)
@@ -112,6 +171,8 @@ pub fn Store.relabel_next(edit self) -> Bool {
 }
 
 pub fn Store.relabel_all(edit self) {
+  claim @history == old @history and identical(@open, old @open)
+
   @head.relabel_all()
   @unsaved.push(:relabel_all)
 }
@@ -120,6 +181,9 @@ pub fn Store.take_unsaved(edit self) -> List<Record> { @unsaved.take() }
 
 // Fails with a Conflict if the record doesn't apply to the latest route.
 pub fn Store.replay(edit self, record: Record) {
+  claim @history
+    == if succeeds and record is :commit(added) { old @history + [added] } else { old @history }
+
   match record {
     :commit(commit) => {
       edits.apply_all(edit @head, commit.changes)

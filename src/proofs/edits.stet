@@ -79,3 +79,45 @@ proof fn reversing(stops: [Stop], walk: [Stop]) {
     (position(stops.reversed(), stop) >= 0) == (position(stops, stop) >= 0)
   }
 }
+
+proof fn undoing(walk: [Stop], change: Edit) {
+  require has_no_repeats(walk) and holds(walk, change)
+  claim has_no_repeats(edited(walk, change)) and undone(edited(walk, change), change) == walk
+
+  match change {
+    :insert(stop, into) => adding(walk, [stop], into)
+    :remove(stop, from) => removing(walk, [stop], from)
+    :move(stretch, from, into) => {
+      removing(walk, stretch, from)
+      adding(removed(walk, stretch, from), stretch, into)
+    }
+    :reverse(stretch, within) => {
+      removing(walk, stretch, within)
+      reversing(stretch, removed(walk, stretch, within))
+      adding(removed(walk, stretch, within), stretch.reversed(), within)
+    }
+  }
+}
+
+pub proof fn undoing_all(walk: [Stop], changes: [Edit]) {
+  require has_no_repeats(walk) and all_hold(walk, changes)
+  claim has_no_repeats(all_edited(walk, changes))
+  claim all_undone(all_edited(walk, changes), changes) == walk
+
+  if changes.last() is some(last) {
+    undoing_all(walk, changes[..changes.size - 1])
+    undoing(all_edited(walk, changes[..changes.size - 1]), last)
+  }
+}
+
+pub proof fn one_more_edit(walk: [Stop], changes: [Edit], done: Int) {
+  require 0 <= done < changes.size
+
+  spec so_far = all_edited(walk, changes[..done])
+  claim all_edited(walk, changes[..done + 1]) == edited(so_far, changes[done])
+  claim all_hold(walk, changes[..done + 1])
+    == (all_hold(walk, changes[..done]) and holds(so_far, changes[done]))
+  claim if all_hold(walk, changes) { holds(so_far, changes[done]) }
+
+  if done + 1 < changes.size { one_more_edit(walk, changes[..changes.size - 1], done) }
+}
