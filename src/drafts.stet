@@ -26,6 +26,7 @@ pub type Draft {
   pub readonly route: Route,
 }
 
+// True if the draft is a version of this history, plus its own changes.
 pub spec fn Draft.follows(self, history: [Commit]) -> Bool {
   @base <= history.size
     and all_hold(order_after(history[..@base]), @changes)
@@ -70,7 +71,6 @@ pub fn Draft.reset(edit self, history: [Commit], version: Size) {
   while @base < version {
     invariant @base <= version and @route.order() == order_after(history[..@base])
 
-    proof one_more_commit(history, @base)
     edits.apply_all(edit @route, history[@base].changes) catch _ {
       panic("a commit applies to the version before it")
     }
@@ -99,6 +99,5 @@ proof fn one_more_commit(history: [Commit], version: Int) {
   claim before == edits.all_undone(after, history[version].changes)
 
   valid_up_to(history, version)
-  valid_up_to(history, version + 1)
   edits.undoing_all(before, history[version].changes)
 }

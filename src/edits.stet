@@ -112,7 +112,6 @@ pub fn apply(edit route: Route, change: Edit) {
     }
     :reverse(stretch, within) => {
       take_out(edit route, stretch, within)
-      proof reversing(stretch, route.order())
       route.put(stretch.reversed(), after: within.before)
     }
   }
@@ -147,7 +146,6 @@ pub proof fn no_stop_is_lost(walk: [Stop], change: Edit, stop: Stop) {
     }
     :reverse(stretch, within) => {
       removing(walk, stretch, within)
-      reversing(stretch, removed(walk, stretch, within))
       adding(removed(walk, stretch, within), stretch.reversed(), within)
     }
   }
@@ -222,11 +220,7 @@ fn check_stretch(route: Route, stops: [Stop], gap: Gap) {
   claim succeeds == fills(route.order(), stops, gap)
 
   proof links_make_a_stretch(route.order(), stops, gap)
-  for at in 0..stops.size + 1 {
-    invariant every i in 0..at { are_neighbors(route.order(), link(stops, gap, i)) }
-
-    check_neighbors(route, link(stops, gap, at))
-  }
+  for at in 0..stops.size + 1 { check_neighbors(route, link(stops, gap, at)) }
 }
 
 fn put(edit route: Route, stops: [Stop], into: Gap) {

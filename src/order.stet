@@ -58,15 +58,6 @@ pub proof fn cutting(order: [Text], from: Int, to: Int) {
   }
 }
 
-pub proof fn splice_one_more(order: [Text], at: Int, stops: [Text], done: Int) {
-  require 0 <= at <= order.size and 0 <= done < stops.size and are_new(stops, order)
-
-  spec so_far = spliced(order, at, stops[..done])
-  claim position(so_far, stops[done]) < 0
-  claim spliced(so_far, at + done, [stops[done]]) == spliced(order, at, stops[..done + 1])
-}
-
-// Cutting a window out and putting it back with stops in it is the same as putting those stops in.
 pub proof fn splice_in_window(order: [Text], from: Int, to: Int, at: Int, stops: [Text]) {
   require 0 <= from <= from + at <= to <= order.size
   require has_no_repeats(order) and are_new(stops, order)
@@ -74,7 +65,4 @@ pub proof fn splice_in_window(order: [Text], from: Int, to: Int, at: Int, stops:
   spec filled = spliced(order[from..to], at, stops)
   claim are_new(filled, cut(order, from, to))
   claim spliced(cut(order, from, to), from, filled) == spliced(order, from + at, stops)
-
-  cutting(order, from, to)
-  splicing(order[from..to], at, stops)
 }

@@ -48,7 +48,6 @@ pub fn Route.stops(self) -> List<Stop> {
   claim result == @order()
 
   proof @ranks(0)
-  proof @ranks(labels.limit)
   @stops_in(Span { low: 0, high: labels.limit })
 }
 
@@ -57,7 +56,6 @@ pub fn Route.label(self, stop: Stop) -> Int {
   claim @rank(result) == position(@order(), stop) and @rank(result + 1) == @rank(result) + 1
 
   label = @label_of.get(stop) else panic("the stop is on the route")
-  prove @stop_at.entries()[position(@order(), stop)].key == label
   proof @rank_of_row(position(@order(), stop))
   label
 }
@@ -138,7 +136,6 @@ pub fn Route.relabel_all(edit self) {
 fn Route.first_label_after(self, stop: Stop?) -> Int {
   claim 0 <= result <= labels.limit and @rank(result) == slot_after(@order(), stop)
 
-  proof @ranks(0)
   if stop is some(named) { @label(named) + 1 } else { 0 }
 }
 
@@ -173,6 +170,7 @@ fn Route.respread(edit self, window: Span, at: Int, stops: [Stop]) {
   proved require 0 <= at <= @rank(window.high) - @rank(window.low) <= window.size() - stops.size
   claim @order() == spliced((old self).order(), (old self).rank(window.low) + at, stops)
 
+  // Lifting the window and laying it with the new stops in it is the same as just putting them in.
   proof order.splice_in_window(@order(), @rank(window.low), @rank(window.high), at, stops)
   around = @lift(window)
   @lay(around[..at] + stops + around[at..], window)
@@ -191,8 +189,6 @@ fn Route.lift(edit self, span: Span) -> List<Stop> {
     invariant @order() == cut(was, from, from + done)
     invariant @rank(span.low) == from and @rank(span.high) == to - done
 
-    prove @order()[from] == stop
-    prove position(@order(), stop) == from
     @remove(stop)
   }
 
@@ -215,12 +211,10 @@ fn Route.lay(edit self, stops: [Stop], span: Span) {
     invariant @rank(span.low + index * step) == at + index and @rank(span.high) == at + index
 
     label = span.low + index * step + step / 2
-    prove step >= 1 and (index + 1) * step <= span.size()
     proof @ranks_ascend(span.low + index * step, label)
     proof @ranks_ascend(label, label + 1)
     proof @ranks_ascend(label + 1, span.low + (index + 1) * step)
     proof @ranks_ascend(span.low + (index + 1) * step, span.high)
-    proof order.splice_one_more(was, at, stops, index)
     @add(stop, label)
   }
 }
@@ -250,12 +244,10 @@ fn Route.remove(edit self, stop: Stop) {
   }
 
   spec was = @stop_at.entries()
-  proof @stop_at.is_ascending_when_valid()
   label = @label(stop)
   prove was[at].key == label
   _ = @stop_at.remove(label)
   @label_of.swap_remove(stop)
-  proof @stop_at.is_ascending_when_valid()
   proof row_removed(was, @stop_at.entries(), at)
   proof order.cutting(order_of(was), at, at + 1)
 }

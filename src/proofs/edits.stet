@@ -6,11 +6,6 @@ spec fn is_gap_at(walk: [Stop], gap: Gap, at: Int) -> Bool {
   0 <= at <= walk.size and walk.get(at - 1) == gap.before and walk.get(at) == gap.after
 }
 
-proof fn slot_is(walk: [Stop], stop: Stop?, at: Int) {
-  require has_no_repeats(walk)
-  claim if 0 <= at <= walk.size and walk.get(at - 1) == stop { slot_after(walk, stop) == at }
-}
-
 proof fn follow_links(walk: [Stop], stops: [Stop], gap: Gap, last: Int) {
   require has_no_repeats(walk) and 0 <= last <= stops.size <= Size.max_items()
   require every i in 0..last + 1 { are_neighbors(walk, link(stops, gap, i)) }
@@ -21,8 +16,6 @@ proof fn follow_links(walk: [Stop], stops: [Stop], gap: Gap, last: Int) {
   claim walk.get(start - 1) == gap.before
 
   if last > 0 { follow_links(walk, stops, gap, last - 1) }
-  prove are_neighbors(walk, link(stops, gap, last))
-  slot_is(walk, link(stops, gap, last).before, start + last)
 }
 
 proof fn links_make_a_stretch(walk: [Stop], stops: [Stop], gap: Gap) {
@@ -32,8 +25,6 @@ proof fn links_make_a_stretch(walk: [Stop], stops: [Stop], gap: Gap) {
   claim if are_linked { fills(walk, stops, gap) } by { follow_links(walk, stops, gap, stops.size) }
   claim every i in 0..stops.size + 1 {
     if fills(walk, stops, gap) { are_neighbors(walk, link(stops, gap, i)) }
-  } by {
-    slot_is(walk, link(stops, gap, i).before, slot_after(walk, gap.before) + i)
   }
 }
 
@@ -49,34 +40,15 @@ proof fn removing(walk: [Stop], stops: [Stop], gap: Gap) {
   claim every stop: Stop {
     (position(walk, stop) >= 0) == (position(rest, stop) >= 0 or position(stops, stop) >= 0)
   }
-
-  cutting(walk, at, at + stops.size)
-  slot_is(rest, gap.before, at)
-  prove is_gap_at(rest, gap, at)
-  prove spliced(rest, at, stops) == walk
-  splicing(rest, at, stops)
 }
 
 proof fn adding(walk: [Stop], stops: [Stop], gap: Gap) {
   require has_no_repeats(walk) and are_new(stops, walk) and are_neighbors(walk, gap)
 
-  spec at = slot_after(walk, gap.before)
   spec longer = added(walk, stops, gap)
   claim has_no_repeats(longer) and removed(longer, stops, gap) == walk
   claim every stop: Stop {
     (position(longer, stop) >= 0) == (position(walk, stop) >= 0 or position(stops, stop) >= 0)
-  }
-
-  splicing(walk, at, stops)
-  prove longer.get(at - 1) == gap.before
-  slot_is(longer, gap.before, at)
-}
-
-proof fn reversing(stops: [Stop], walk: [Stop]) {
-  require are_new(stops, walk)
-  claim are_new(stops.reversed(), walk)
-  claim every stop: Stop {
-    (position(stops.reversed(), stop) >= 0) == (position(stops, stop) >= 0)
   }
 }
 
@@ -92,8 +64,6 @@ proof fn undoing(walk: [Stop], change: Edit) {
       adding(removed(walk, stretch, from), stretch, into)
     }
     :reverse(stretch, within) => {
-      removing(walk, stretch, within)
-      reversing(stretch, removed(walk, stretch, within))
       adding(removed(walk, stretch, within), stretch.reversed(), within)
     }
   }

@@ -15,8 +15,6 @@ proof fn rank_is(rows: [Row], label: Int, at: Int) {
   require at == 0 or rows[at - 1].key < label
   require at == rows.size or label <= rows[at].key
   claim sorted.count_below(rows, label) == at
-
-  rank_splits(rows, label)
 }
 
 proof fn Route.ranks(self, label: Int) {
@@ -24,9 +22,7 @@ proof fn Route.ranks(self, label: Int) {
   claim every i in 0..rows.size { (i < @rank(label)) == (rows[i].key < label) }
   claim @rank(0) == 0 and @rank(labels.limit) == rows.size
 
-  @stop_at.is_ascending_when_valid()
   rank_splits(rows, label)
-  rank_is(rows, 0, 0)
   rank_is(rows, labels.limit, rows.size)
 }
 
@@ -84,9 +80,7 @@ proof fn row_added(was: [Row], now: [Row], row: Row) {
     rank_is(now, label, sorted.count_below(was, label) + if row.key < label { 1 } else { 0 })
   }
 
-  rank_splits(was, row.key)
   rank_splits(was, row.key + 1)
-  prove now == was[..at] + [row] + was[at..]
 }
 
 proof fn row_removed(was: [Row], now: [Row], at: Int) {
@@ -103,5 +97,4 @@ proof fn row_removed(was: [Row], now: [Row], at: Int) {
   }
 
   rank_is(was, was[at].key, at)
-  prove now == was[..at] + was[at + 1..]
 }
