@@ -1,5 +1,6 @@
 // Reads a line of a script. Words are quoted as in a shell, and # begins a comment.
 import shlex
+import unicode
 import ./requests { Place, Request }
 
 pub type Line = blank | session(name: Text, Action) | query(Query) | relabel
@@ -85,9 +86,8 @@ fn parse_version(word: Str) -> Size {
 
 // A route is printed with one name on each line, so a name has to be visible and stay on its line.
 fn parse_name(word: Str) -> Text {
-  if word.is_empty() or word != word.trim() or word.chars.any(char => char.is_unsafe_to_print()) {
-    fail SyntaxError.bad_name
-  }
+  if word.is_empty() or word != unicode.trim(word) { fail SyntaxError.bad_name }
+  if word.chars.any(char => char.is_unsafe_to_print()) { fail SyntaxError.bad_name }
 
   word
 }

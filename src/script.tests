@@ -33,3 +33,5 @@ test "mistakes" {
     each(": begin", "ann: remove ''", "ann: remove 'a '", "ann: remove 'a\rb'")
   ) fails :bad_name
 }
+
+test "a no-break space is blank too" { expect parse("ann: insert \u{a0} at end") fails :bad_name }
