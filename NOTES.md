@@ -16,3 +16,20 @@
 4. A commit is refused only over a real conflict, and the refusal names the stops.
 5. A commit is saved whole or not at all, and one that was reported survives a kill or a power cut.
 6. A snapshot never changes, and nobody else sees an edit before it's committed.
+
+## Other rules
+- A stop is its name, compared byte for byte. One that's removed and inserted again is the same stop.
+- A name can't be blank, have a space at either end or hold control characters.
+- Only the route at commit counts, so neighbors that were parted and came together again still hold.
+- A conflict ends that transaction and reports its first bad edit. The script goes on.
+- A mistake, such as naming a stop that isn't in the session's snapshot, stops the script. So does a
+  commit that can't be saved. Earlier commits stay, and open transactions are dropped.
+- A transaction doesn't outlive its run, and one with no edits makes no version.
+- Moving a stretch to where it is, or reversing one stop, is an edit that changes nothing.
+- Relabeling makes no version. New labels are saved with the next commit, or when the script reaches
+  its end. If that fails there's a warning, and the exit code doesn't change.
+- A second `run` on a folder that's in use exits with 3. The other commands can read beside a run, and
+  may see a commit that it's still saving.
+- A `run` that creates a route says so on standard error, when it first saves something.
+- A damaged log is refused. But damage to its last entry, or a log that has lost its end, can't be
+  told from a crash, and reads as the history up to there.
