@@ -66,6 +66,8 @@ pub fn Store.draft(self, session: Text) -> read Draft {
 }
 
 pub fn Store.begin(edit self, session: Text, version: Size) {
+  claim succeeds == (not (old @open).has(session) and version <= @history.size)
+  claim if fails { identical(@open, old @open) }
   claim if succeeds {
     @open.get(session) is some(begun) and begun.base == version and begun.changes.is_empty()
   }
@@ -82,10 +84,13 @@ pub fn Store.begin(edit self, session: Text, version: Size) {
 
 // Edits a session's own snapshot. Fails with a Conflict if the edit doesn't even apply to that.
 pub fn Store.stage(edit self, session: Text, change: Edit) {
-  claim if succeeds and (old @open).get(session) is some(was) {
+  claim succeeds
+    == ((old @open).get(session) is some(was) and edits.holds(was.route.order(), change))
+  claim @open.has(session) == (old @open).has(session)
+  claim if (old @open).get(session) is some(was) {
     @open.get(session) is some(now)
       and now.base == was.base
-      and now.changes == was.changes + [change]
+      and now.changes == if succeeds { was.changes + [change] } else { was.changes }
   }
 
   claim @history == old @history and spares_other_sessions(old self, self, session)
@@ -95,6 +100,7 @@ pub fn Store.stage(edit self, session: Text, change: Edit) {
 }
 
 pub fn Store.abort(edit self, session: Text) {
+  claim succeeds == (old @open).has(session) and not @open.has(session)
   claim @history == old @history and spares_other_sessions(old self, self, session)
 
   draft = @open.swap_remove(session) else fail Misuse.not_open
@@ -103,11 +109,13 @@ pub fn Store.abort(edit self, session: Text) {
 
 // Ends a session's transaction, and commits it if each of its edits applies to the latest route.
 pub fn Store.commit(edit self, session: Text) -> Outcome {
-  claim succeeds == (old @open).has(session)
+  claim succeeds == (old @open).has(session) and not @open.has(session)
+  claim if fails { @history == old @history }
   claim spares_other_sessions(old self, self, session)
   claim if succeeds and (old @open).get(session) is some(ended) {
     match result {
       :committed(version) => version == @history.size
+        and not ended.changes.is_empty()
         and @history == old @history + [Commit { author: session, changes: ended.changes }]
       :unchanged => @history == old @history and ended.changes.is_empty()
       :refused(_) => @history == old @history and not all_hold(order_after(@history), ended.changes)

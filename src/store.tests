@@ -1,4 +1,4 @@
-import ./helpers { stops }
+import ./helpers { gap, stops }
 import ./requests { Request }
 
 fn Store.ask(edit self, session: Text, request: Request) {
@@ -63,6 +63,23 @@ test "a session has one transaction at a time, on a version that exists" {
   store.begin("ann", 0)
   expect store.begin("ann", 1) fails Misuse.already_open
   expect store.commit("ann") == :unchanged
+}
+
+test "a transaction is over once it's committed, refused or aborted" {
+  var store = store_of("a b")
+  for session in ["ann", "bo", "cy"] { store.ask(session, :insert(session, :after("a"))) }
+  expect store.commit("ann") == :committed(2)
+  expect store.commit("bo") is :refused(_)
+  store.abort("cy")
+
+  session = each("ann", "bo", "cy")
+  expect store.stage(session, :insert("x", gap("b", none))) fails Misuse.not_open
+  expect store.commit(session) fails Misuse.not_open
+  expect store.abort(session) fails Misuse.not_open
+  expect store.draft(session) fails Misuse.not_open
+
+  store.begin(session, 2)
+  expect store.draft(session).route.stops() == stops("a ann b")
 }
 
 fn Store.labels(self) -> List<Int> { @head.stops().map(stop => @head.label(stop)) }
