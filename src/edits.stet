@@ -128,6 +128,34 @@ pub proof fn insertion_lands_between(walk: [Stop], stop: Stop, before: Stop, aft
   claim edited(walk, change) == walk[..at] + [before, stop, after] + walk[at + 2..]
 }
 
+// Each edit leaves its stops together and in order, directly between the neighbors that it names.
+pub proof fn edit_lands(walk: [Stop], change: Edit) {
+  require has_no_repeats(walk) and holds(walk, change)
+
+  spec now = edited(walk, change)
+  claim has_no_repeats(now)
+  claim match change {
+    :insert(stop, into) => fills(now, [stop], into)
+    :remove(_, from) => are_neighbors(now, from)
+    :move(stretch, _, into) => fills(now, stretch, into)
+    :reverse(stretch, within) => fills(now, stretch.reversed(), within)
+      and slot_after(now, within.before) == slot_after(walk, within.before)
+  }
+
+  match change {
+    :insert(stop, into) => adding(walk, [stop], into)
+    :remove(stop, from) => removing(walk, [stop], from)
+    :move(stretch, from, into) => {
+      removing(walk, stretch, from)
+      adding(removed(walk, stretch, from), stretch, into)
+    }
+    :reverse(stretch, within) => {
+      removing(walk, stretch, within)
+      adding(removed(walk, stretch, within), stretch.reversed(), within)
+    }
+  }
+}
+
 // No edit loses a stop or brings one in, apart from the one that it removes or inserts.
 pub proof fn no_stop_is_lost(walk: [Stop], change: Edit, stop: Stop) {
   require has_no_repeats(walk) and holds(walk, change)

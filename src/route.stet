@@ -70,14 +70,28 @@ pub fn Route.next(self, stop: Stop?) -> Stop? {
 
 // Returns the stop that comes before a stop, or before the end.
 pub fn Route.previous(self, stop: Stop?) -> Stop? {
+  spec at = if stop is some(named) { position(@order(), named) } else { @order().size }
+  claim result == @order().get(at - 1)
+
   label = if stop is some(named) { @label(named) } else { labels.limit }
+  proof @ranks(label)
   entry = try @stop_at.iter().less_than(label).descending().first()
   entry.value
 }
 
 // Returns the stops from `first` through `last`, or none if `last` is walked before `first`.
 pub fn Route.stretch(self, first: Stop, last: Stop) -> List<Stop>? {
-  if @label(last) < @label(first) { return none }
+  spec from = position(@order(), first)
+  spec to = position(@order(), last)
+  claim (result is none) == (to < from)
+  claim if result is some(stops) { 0 <= from and stops == @order()[from..to + 1] }
+
+  if @label(last) < @label(first) {
+    proof @ranks_ascend(@label(last) + 1, @label(first))
+    return none
+  }
+
+  proof @ranks_ascend(@label(first), @label(last))
   @stops_in(Span { low: @label(first), high: @label(last) + 1 })
 }
 

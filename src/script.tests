@@ -35,3 +35,25 @@ test "mistakes" {
 }
 
 test "a no-break space is blank too" { expect parse("ann: insert \u{a0} at end") fails :bad_name }
+
+// The claims about a line start from what it's parsed as. So try each name in each position.
+test "every word of a request is read as the stop that it was typed for" {
+  names: List<Text> = ["a", "through", "and", "end", "# 4", "Joe's \"door\""]
+  shift = each(0..6)
+  words = List.filled_by(4, at => copy names[(shift + at) % 6])
+  typed = words.map(word => shlex.quote(word))
+  (place, where_to) = each(
+    (Place.start, "at start"),
+    (:end, "at end"),
+    (:after(words[2]), "after {typed[2]}"),
+    (:before(words[2]), "before {typed[2]}"),
+    (:between(words[2], words[3]), "between {typed[2]} and {typed[3]}"),
+  )
+
+  stretch = "{typed[0]} through {typed[1]}"
+  expect parse("ann: insert {typed[0]} {where_to}") == by_ann(:insert(words[0], place))
+  expect parse("ann: move {typed[0]} {where_to}") == by_ann(:move(words[0], words[0], place))
+  expect parse("ann: move {stretch} {where_to}") == by_ann(:move(words[0], words[1], place))
+  expect parse("ann: reverse {stretch}") == by_ann(:reverse(words[0], words[1]))
+  expect parse("ann: remove {typed[0]}") == by_ann(:remove(words[0]))
+}

@@ -1,7 +1,8 @@
 // Carries out a script's lines on a store, and returns what to print. It touches no files.
 import ./blame
-import ./edits { Conflict }
-import ./requests { BadRequest }
+import ./drafts { Commit }
+import ./edits { Conflict, Edit, all_hold, holds }
+import ./requests { BadRequest, asks_for }
 import ./script { Action, Query, SyntaxError }
 import ./store { Misuse, Refusal, Store }
 import ./wording
@@ -13,6 +14,41 @@ pub data Reply { text: Text = "", lost_work: Bool = false }
 pub data Mistake { message: Text }
 
 pub fn run_line(edit store: Store, line: [u8]) -> Reply {
+  // A request adds the edit that it asks for, with the neighbors that the session could see.
+  claim if script.parse(line) returns :session(name, :request(request)) {
+    if succeeds {
+      (old store).open.get(name) is some(was)
+        and store.open.get(name) is some(now)
+        and now.changes.last() is some(change)
+        and now.changes == was.changes + [change]
+        and asks_for(request, change)
+        and holds(was.route.order(), change)
+    } else {
+      every change: Edit {
+        not ((old store).open.get(name) is some(was)
+          and asks_for(request, change)
+          and holds(was.route.order(), change))
+      }
+    }
+  }
+
+  // Only a commit makes a version, and it does so exactly when its edits apply to the latest route.
+  claim if script.parse(line) fails _ { fails and store.history == (old store).history }
+  claim if script.parse(line) returns parsed {
+    if parsed is :session(name, :commit) and (old store).open.get(name) is some(ended) {
+      succeeds
+        and result.lost_work == not all_hold((old store).head.order(), ended.changes)
+        and store.history
+          == if result.lost_work or ended.changes.is_empty() {
+            (old store).history
+          } else {
+            (old store).history + [Commit { author: name, changes: ended.changes }]
+          }
+    } else {
+      store.history == (old store).history
+    }
+  }
+
   dispatch(edit store, line) catch failure {
     message: Text = match failure {
       SyntaxError(reason) => reason.message

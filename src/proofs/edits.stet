@@ -28,6 +28,14 @@ proof fn links_make_a_stretch(walk: [Stop], stops: [Stop], gap: Gap) {
   }
 }
 
+pub proof fn ends_of_stretch(walk: [Stop], stops: [Stop], gap: Gap) {
+  require has_no_repeats(walk) and fills(walk, stops, gap) and stops.size > 0
+
+  spec at = slot_after(walk, gap.before)
+  claim position(walk, stops[0]) == at
+    and position(walk, stops[stops.size - 1]) == at + stops.size - 1
+}
+
 proof fn removing(walk: [Stop], stops: [Stop], gap: Gap) {
   require has_no_repeats(walk) and fills(walk, stops, gap) and stops.size > 0
 
@@ -47,6 +55,7 @@ proof fn adding(walk: [Stop], stops: [Stop], gap: Gap) {
 
   spec longer = added(walk, stops, gap)
   claim has_no_repeats(longer) and removed(longer, stops, gap) == walk
+  claim fills(longer, stops, gap)
   claim every stop: Stop {
     (position(longer, stop) >= 0) == (position(walk, stop) >= 0 or position(stops, stop) >= 0)
   }
