@@ -38,6 +38,7 @@ pub fn Draft.new(base: Size, take route: Route) -> Draft { Draft { base, route }
 pub fn Draft.apply(edit self, change: Edit) {
   spec was = (old self).route.order()
   claim succeeds == edits.holds(was, change) and @base == old @base
+  claim if fails conflict { conflict.explains(was, change) }
   claim @changes == if succeeds { old @changes + [change] } else { old @changes }
   claim @route.order() == if succeeds { edits.edited(was, change) } else { was }
   claim every history: [Commit] {
@@ -79,7 +80,7 @@ pub fn Draft.reset(edit self, history: [Commit], version: Size) {
   }
 }
 
-proof fn valid_up_to(history: [Commit], version: Int) {
+pub proof fn valid_up_to(history: [Commit], version: Int) {
   require is_valid(history) and 0 <= version <= history.size
   claim is_valid(history[..version]) and has_no_repeats(order_after(history[..version]))
 

@@ -3,7 +3,7 @@
 import ./order { are_new, cut, cutting, has_no_repeats, position, slot_after, spliced, splicing }
 import ./route { Route, Stop }
 
-part proofs/edits
+part proofs/edits, proofs/conflicts
 
 // Two neighbors, in walking order. A none is the start or the end of the route.
 pub data Gap { before: Stop?, after: Stop? }
@@ -91,9 +91,68 @@ pub spec fn all_undone(walk: [Stop], changes: [Edit]) -> [Stop] {
   all_undone(undone(walk, last), changes[..changes.size - 1])
 }
 
+// True if these are two of the neighbors in and around stops that fill a gap.
+pub spec fn is_link(stops: [Stop], gap: Gap, pair: Gap) -> Bool {
+  any at in 0..stops.size + 1 {
+    pair.before == (stops.get(at - 1) else gap.before)
+      and pair.after == (stops.get(at) else gap.after)
+  }
+}
+
+// True if a conflict names neighbors in or around stops that fill a gap, or one of those neighbors.
+pub spec fn Conflict.is_about(self, stops: [Stop], gap: Gap) -> Bool {
+  match self {
+    :missing(stop) => gap.before == stop or position(stops, stop) >= 0 or gap.after == stop
+    :duplicate(_) => false
+    :parted(pair, _) => is_link(stops, gap, pair)
+  }
+}
+
+// True if a conflict names something that an edit relies on.
+pub spec fn Conflict.concerns(self, change: Edit) -> Bool {
+  match change {
+    :insert(stop, into) => self == :duplicate(stop) or @is_about([], into)
+    :remove(stop, from) => @is_about([stop], from)
+    :move(stretch, from, into) => @is_about(stretch, from) or @is_about([], into)
+    :reverse(stretch, within) => @is_about(stretch, within)
+  }
+}
+
+pub spec fn Conflict.is_true_of(self, walk: [Stop]) -> Bool {
+  match self {
+    :missing(stop) => position(walk, stop) < 0
+    :duplicate(stop) => position(walk, stop) >= 0
+    :parted(pair, follower) =>
+      follower != pair.after and are_neighbors(walk, Gap { before: pair.before, after: follower })
+  }
+}
+
+// True if a conflict is true of the later walk, and what it finds wanting held in the earlier one.
+pub spec fn Conflict.arose(self, earlier: [Stop], later: [Stop]) -> Bool {
+  @is_true_of(later) and match self {
+    :missing(stop) => position(earlier, stop) >= 0
+    :duplicate(stop) => position(earlier, stop) < 0
+    :parted(pair, _) => are_neighbors(earlier, pair)
+  }
+}
+
+// True if a conflict is why an edit doesn't hold. Where a stretch is to go is judged without it.
+pub spec fn Conflict.explains(self, walk: [Stop], change: Edit) -> Bool {
+  if change is :move(stretch, from, into) {
+    if fills(walk, stretch, from) {
+      @is_about([], into) and @is_true_of(removed(walk, stretch, from))
+    } else {
+      @is_about(stretch, from) and @is_true_of(walk)
+    }
+  } else {
+    @concerns(change) and @is_true_of(walk)
+  }
+}
+
 // Applies an edit, or fails with a Conflict and leaves the order as it was.
 pub fn apply(edit route: Route, change: Edit) {
   spec was = (old route).order()
+  claim if fails conflict { conflict.explains(was, change) }
   claim succeeds == holds(was, change)
   claim route.order() == if succeeds { edited(was, change) } else { was }
 
@@ -231,12 +290,16 @@ pub fn Edit.placed(self) -> List<Stop> {
 
 pub fn check_present(route: Route, stop: Stop?) {
   claim fails == (stop is some(named) and position(route.order(), named) < 0)
+  claim if fails conflict { conflict is :missing(absent) and stop == absent }
 
   if stop is some(named) and not route.has(named) { fail Conflict.missing(named) }
 }
 
 fn check_neighbors(route: Route, gap: Gap) {
   claim succeeds == are_neighbors(route.order(), gap)
+  claim if fails conflict {
+    conflict.is_about([], gap) and conflict.is_true_of(route.order())
+  }
 
   check_present(route, gap.before)
   check_present(route, gap.after)
@@ -246,6 +309,9 @@ fn check_neighbors(route: Route, gap: Gap) {
 
 fn check_stretch(route: Route, stops: [Stop], gap: Gap) {
   claim succeeds == fills(route.order(), stops, gap)
+  claim if fails conflict {
+    conflict.is_about(stops, gap) and conflict.is_true_of(route.order())
+  }
 
   proof links_make_a_stretch(route.order(), stops, gap)
   for at in 0..stops.size + 1 { check_neighbors(route, link(stops, gap, at)) }
@@ -255,6 +321,7 @@ fn put(edit route: Route, stops: [Stop], into: Gap) {
   proved require are_new(stops, route.order())
   spec was = (old route).order()
   claim succeeds == are_neighbors(was, into)
+  claim if fails conflict { conflict.is_about([], into) and conflict.is_true_of(was) }
   claim route.order() == if succeeds { added(was, stops, into) } else { was }
 
   check_neighbors(route, into)
@@ -265,6 +332,7 @@ fn take_out(edit route: Route, stops: [Stop], from: Gap) {
   require stops.size > 0
   spec was = (old route).order()
   claim succeeds == fills(was, stops, from)
+  claim if fails conflict { conflict.is_about(stops, from) and conflict.is_true_of(was) }
   claim route.order() == if succeeds { removed(was, stops, from) } else { was }
   claim if succeeds {
     are_new(stops, route.order()) and added(route.order(), stops, from) == was

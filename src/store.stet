@@ -39,6 +39,16 @@ pub type Outcome = committed(version: Size) | unchanged | refused(Refusal)
 // The first of a transaction's edits that doesn't apply to the latest route.
 pub data Refusal { change: Edit, conflict: Conflict }
 
+// True if this names the first of the edits that doesn't hold in the latest walk, and something
+// that it relies on, which held in the snapshot and doesn't now.
+pub spec fn Refusal.is_right(self, snapshot: [Stop], latest: [Stop], changes: [Edit]) -> Bool {
+  @conflict.concerns(@change) and @conflict.arose(snapshot, latest) and any at in 0..changes.size {
+    changes[at] == @change
+      and all_hold(latest, changes[..at])
+      and not edits.holds(all_edited(latest, changes[..at]), @change)
+  }
+}
+
 spec fn spares_other_sessions(was: Store, now: Store, session: Text) -> Bool {
   every other: Text {
     other == session or identical(now.open.get(other), was.open.get(other))
@@ -118,7 +128,9 @@ pub fn Store.commit(edit self, session: Text) -> Outcome {
         and not ended.changes.is_empty()
         and @history == old @history + [Commit { author: session, changes: ended.changes }]
       :unchanged => @history == old @history and ended.changes.is_empty()
-      :refused(_) => @history == old @history and not all_hold(order_after(@history), ended.changes)
+      :refused(refusal) => @history == old @history
+        and not all_hold(order_after(@history), ended.changes)
+        and refusal.is_right(order_after(@history[..ended.base]), @head.order(), ended.changes)
     }
   }
 
@@ -144,6 +156,11 @@ pub fn Store.commit(edit self, session: Text) -> Outcome {
 fn rebase(edit draft: Draft, history: [Commit]) -> Refusal? {
   proved require is_valid(history) and draft.follows(history)
   claim (result is none) == all_hold(order_after(history), old draft.changes)
+  spec snapshot = order_after(history[..old draft.base])
+  claim if result is some(refusal) {
+    refusal.is_right(snapshot, order_after(history), old draft.changes)
+  }
+
   claim draft.follows(history)
 
   if draft.base == history.size { return none }
@@ -156,7 +173,12 @@ fn rebase(edit draft: Draft, history: [Commit]) -> Refusal? {
       and draft.changes == changes[..done]
 
     proof edits.one_more_edit(order_after(history), changes, done)
-    draft.apply(change) catch conflict { return Refusal { change, conflict } }
+    draft.apply(change) catch conflict {
+      proof drafts.valid_up_to(history, old draft.base)
+      proof drafts.valid_up_to(history, history.size)
+      proof edits.conflict_is_real(snapshot, order_after(history), changes, done, conflict)
+      return Refusal { change, conflict }
+    }
   }
 
   none

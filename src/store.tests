@@ -36,6 +36,18 @@ test "a refused commit leaves none of its edits behind" {
   expect store.head.stops() == stops("a b z c") and store.version() == 2
 }
 
+test "of several bad edits, a refusal names the first" {
+  var store = store_of("a b c d")
+  for request in [Request.insert("x", :start), :reverse("c", "d"), :insert("y", :after("a"))] {
+    store.ask("ann", request)
+  }
+
+  store.ask("bo", :remove("b"))
+  expect store.commit("bo") == :committed(2)
+  expect store.commit("ann")
+    == :refused(Refusal { change: :reverse(stops("c d"), gap("b", none)), conflict: :missing("b") })
+}
+
 test "neighbors that were parted and came together again still hold" {
   var store = store_of("a b")
   store.ask("ann", :insert("x", :after("a")))
