@@ -118,7 +118,12 @@ fn act(edit store: Store, session: Text, action: Action) -> Reply {
     :commit => match store.commit(session) {
       :committed(version) => "committed version {version}\n"
       :unchanged => "nothing to commit\n"
-      :refused(refusal) => return Reply { text: explain(store, refusal), lost_work: true }
+      :refused(refusal) => {
+        // The edit applied to the session's snapshot, so only a later commit can have spoiled it.
+        spec base = (old store).open[session].base
+        prove blame.arose_since(store.history, base, refusal.conflict)
+        return Reply { text: explain(store, refusal), lost_work: true }
+      }
     }
   }
 
@@ -126,8 +131,11 @@ fn act(edit store: Store, session: Text, action: Action) -> Reply {
 }
 
 fn explain(store: Store, refusal: Refusal) -> Text {
-  // The edit applied to the session's snapshot, so only a later commit can have spoiled it.
-  cause = blame.find_cause(store.history, refusal.conflict) else panic("a conflict has a cause")
+  proved require any base in 0..store.history.size + 1 {
+    blame.arose_since(store.history, base, refusal.conflict)
+  }
+
+  cause = blame.find_cause(store.history, refusal.conflict)
 
   var text = "conflict, so nothing was committed\n"
   text.add("  wanted to {wording.describe(refusal.change)}\n")

@@ -68,6 +68,41 @@ test "a conflict is blamed on the commit that caused it, and not on a later one"
     .contains("now {rival.finding}\n  because of version 2 by bo")
 }
 
+// Ann's edit is refused over the route a b c d e f, because of Bo's.
+table Clash     | mine: Str                 | theirs: Str           | finding: Str {
+  removal       | "remove c"                | "move e after c"      | `"c" is followed by "e", not "d"`
+  second_remove | "remove c"                | "remove c"            | `"c" isn't on the route`
+  move_source   | "move b through c at end" | "insert x before b"   | `"a" is followed by "x", not "b"`
+  move_inside   | "move b through d at end" | "reverse c through d" | `"b" is followed by "d", not "c"`
+  move_target   | "move b after d"          | "move e at end"       | `"d" is followed by "f", not "e"`
+  move_to_start | "move d at start"         | "reverse a through b" | `the start is followed by "b", not "a"`
+  reversal      | "reverse b through d"     | "remove c"            | `"c" isn't on the route`
+  reversal_end  | "reverse d through f"     | "move a at end"       | `"f" is followed by "a", not the end`
+}
+
+test "each kind of edit is told whose commit spoiled it" {
+  clash = each(Clash.all)
+  var store = store_of("a b c d e f")
+  _ = run(edit store, "ann: begin; ann: {clash.mine}; bo: begin; bo: {clash.theirs}; bo: commit")
+  _ = run(edit store, "cy: begin; cy: reverse d through d; cy: commit")
+  expect run(edit store, "ann: commit")
+    .contains("now {clash.finding}\n  because of version 2 by bo")
+}
+
+test "neighbors that were parted twice are blamed on the second time" {
+  var store = store_of("a b")
+  _ = run(
+    edit store,
+    "ann: begin; ann: insert x after a; bo: begin; bo: insert y after a; bo: commit",
+  )
+  _ = run(
+    edit store,
+    "cy: begin; cy: remove y; cy: insert z after a; cy: insert w after a; cy: commit",
+  )
+  expect run(edit store, "ann: commit")
+    .ends_with("version 3 by cy: insert \"z\" between \"a\" and \"b\"\n")
+}
+
 test "only a transaction with edits counts as unfinished" {
   var store = store_of("a")
   _ = run(edit store, "ann: begin; bo: begin; bo: remove a")

@@ -191,7 +191,7 @@ proof fn arose_under_edit(earlier: [Stop], later: [Stop], change: Edit, conflict
   }
 }
 
-proof fn earlier_edits_hold(walk: [Stop], changes: [Edit], done: Int) {
+pub proof fn earlier_edits_hold(walk: [Stop], changes: [Edit], done: Int) {
   require all_hold(walk, changes) and 0 <= done <= changes.size
   claim all_hold(walk, changes[..done])
 
