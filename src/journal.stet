@@ -3,7 +3,8 @@
 import bytes { Bytes }
 import error
 import server/wal
-import ./store { Record, Store }
+import ./records { Record, can_replay, history_of }
+import ./store { Store }
 
 const log_name = "route"
 
@@ -27,6 +28,17 @@ pub fn Journal.open(folder: Path, edit store: Store) -> Journal {
 
 // Returns once all that the store has done is on the disk.
 pub fn Journal.save(edit self, edit store: Store) {
+  spec batch = Batch { records: (old store).unsaved }
+
+  // All that's unsaved goes into one entry, so a commit is never split over two.
+  claim before wal.BlockingLog.append(_, entry) { bytes.spells(entry, batch) }
+  claim wal.BlockingLog.append.calls.size <= 1
+  claim if succeeds {
+    batch.records.is_empty() or wal.BlockingLog.append returned _
+  }
+
+  claim store.unsaved.is_empty() and store.history == (old store).history
+
   records = store.take_unsaved()
   if records.is_empty() { return }
 
@@ -44,11 +56,18 @@ pub fn load(folder: Path) -> Store {
 }
 
 fn replay(edit store: Store, entry: [u8]) -> Bool {
-  batch = bytes.try_decode<Batch>(entry) else return false
-  for record in batch.records {
-    store.replay(record) catch _ { return false }
+  // An entry reads back as the records that were put in it, and they're checked again.
+  claim every written: Batch {
+    if bytes.spells(entry, written) {
+      result == can_replay((old store).saved + written.records)
+        and (not result
+          or (store.saved == (old store).saved + written.records
+            and store.history == history_of(store.saved)))
+    }
   }
 
+  var batch = bytes.try_decode<Batch>(entry) else return false
+  store.replay(take batch.records) catch _ { return false }
   true
 }
 

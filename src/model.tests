@@ -155,7 +155,7 @@ test "sessions that act at once match the model, however the stops are relabeled
   labels = trial.say("labels")
   records = trial.store.take_unsaved()
   trial.store = Store.new()
-  for record in records { trial.store.replay(record) }
+  trial.store.replay(records)
   for version, walk in copy trial.versions { expect trial.shown("show {version}") == walk }
   expect trial.say("labels") == labels
 }

@@ -2,6 +2,7 @@
 import ./drafts { Commit, Draft, is_valid, order_after }
 import ./edits { Conflict, Edit, all_edited, all_hold }
 import ./order { has_no_repeats }
+import ./records { Record, applies, can_replay, history_of }
 import ./route { Route, Stop }
 
 pub type Store {
@@ -13,7 +14,10 @@ pub type Store {
   crowded: Deque<Stop> = Deque(),
 
   // What has happened since the journal was last written.
-  unsaved: List<Record> = [],
+  pub readonly unsaved: List<Record> = [],
+
+  // All that happened before that: the records that were replayed, or were taken to be saved.
+  pub readonly saved: ProofOnly<List<Record>> = proof_only([]),
 
   // The drafts of finished transactions. Bringing one up to date costs only the edits that it has
   // missed, where a new one would be a copy of the whole route.
@@ -26,11 +30,11 @@ pub type Store {
   claim every _, draft in @open { draft.follows(@history) }
   claim every draft in @spare { draft.follows(@history) }
 
+  // The store's records replay, and give exactly its history.
+  claim can_replay(@saved + @unsaved) and history_of(@saved + @unsaved) == @history
+
   // A version never changes once it's made.
   claim every method { (old @history).is_prefix_of(@history) }
-
-// Replaying a store's records in order rebuilds it, apart from its open transactions.
-pub type Record = commit(Commit) | relabel_around(Stop) | relabel_all
 
 pub type Misuse = already_open | not_open | no_such_version(asked: Size, latest: Size)
 
@@ -142,12 +146,10 @@ pub fn Store.commit(edit self, session: Text) -> Outcome {
   if refusal is some(reason) { return :refused(reason) }
   if commit.changes.is_empty() { return :unchanged }
 
-  record = Record.commit(commit)
-  @replay(record) catch _ {
+  @perform(:commit(commit)) catch _ {
     panic("edits that apply to a copy of the head apply to the head")
   }
 
-  @unsaved.push(record)
   :committed(@version())
 }
 
@@ -191,6 +193,7 @@ pub fn Store.relabel_next(edit self) -> Bool {
 
   while @crowded.pop_front() is some(stop) {
     if @head.is_crowded(stop) {
+      proof records.one_more_record(@saved + @unsaved, :relabel_around(stop))
       _ = @head.relabel_around(stop)
       @unsaved.push(:relabel_around(stop))
       return true
@@ -203,17 +206,49 @@ pub fn Store.relabel_next(edit self) -> Bool {
 pub fn Store.relabel_all(edit self) {
   claim @history == old @history and identical(@open, old @open)
 
+  proof records.one_more_record(@saved + @unsaved, :relabel_all)
   @head.relabel_all()
   @unsaved.push(:relabel_all)
 }
 
-pub fn Store.take_unsaved(edit self) -> List<Record> { @unsaved.take() }
+pub fn Store.take_unsaved(edit self) -> List<Record> {
+  claim result == old @unsaved and @saved == old @saved + result and @unsaved.is_empty()
+  claim @history == old @history and identical(@open, old @open)
+
+  @saved = proof_only(@saved + @unsaved)
+  @unsaved.take()
+}
+
+// Carries on from records that are already saved. Fails with a Conflict if one doesn't apply.
+pub fn Store.replay(edit self, take more: List<Record>) {
+  require @unsaved.is_empty()
+  spec all = old @saved + old more
+  claim succeeds == can_replay(all) and @unsaved.is_empty()
+  claim if succeeds { @saved == all and @history == history_of(all) }
+
+  for done, record in take more {
+    invariant @unsaved.is_empty() and @saved == old @saved + (old more)[..done]
+
+    proof records.one_more_record(@saved, record)
+    prove if can_replay(all) { can_replay(@saved + [record]) } by {
+      prove all[..@saved.size + 1] == @saved + [record]
+      records.cut_short(all, @saved.size + 1)
+    }
+
+    @perform(record)
+    _ = @take_unsaved()
+  }
+}
 
 // Fails with a Conflict if the record doesn't apply to the latest route.
-pub fn Store.replay(edit self, record: Record) {
+fn Store.perform(edit self, take record: Record) {
+  claim succeeds == applies((old @head).order(), old record)
+  claim @saved == old @saved and identical(@open, old @open)
+  claim @unsaved == if succeeds { old @unsaved + [old record] } else { old @unsaved }
   claim @history
-    == if succeeds and record is :commit(added) { old @history + [added] } else { old @history }
+    == if succeeds and old record is :commit(added) { old @history + [added] } else { old @history }
 
+  proof records.one_more_record(@saved + @unsaved, record)
   match record {
     :commit(commit) => {
       edits.apply_all(edit @head, commit.changes)
@@ -228,6 +263,8 @@ pub fn Store.replay(edit self, record: Record) {
     }
     :relabel_all => @head.relabel_all()
   }
+
+  @unsaved.push(record)
 }
 
 fn Store.check_version(self, version: Size) {

@@ -124,7 +124,7 @@ test "replaying the records gives the same labels, and resumes unfinished relabe
   store.crowd("a")
   store.crowd("b")
   expect store.relabel_next()
-  for record in store.take_unsaved() { replayed.replay(record) }
+  replayed.replay(store.take_unsaved())
   expect replayed.labels() == store.labels()
 
   expect store.relabel_next() and replayed.relabel_next()
