@@ -19,6 +19,8 @@ pub data Trouble { message: Text }
 
 // Loads a folder into an empty store, creating the folder if need be, and locks out other writers.
 pub fn Journal.open(folder: Path, edit store: Store) -> Journal {
+  claim if (old store).unsaved.is_empty() { store.unsaved.is_empty() }
+
   log = wal.open_blocking(folder, log_name, entry => replay(edit store, entry)) catch e {
     fail trouble_opening(e)
   }

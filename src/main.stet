@@ -28,6 +28,10 @@ table Exit  | code: u8 {
 
 type BadLine { number: Int, message: Text }
 
+// Only the journal touches the folder, and records only count as saved by going through it.
+claim never uses files except [files.read, Journal.open, Journal.save]
+claim never uses Store.take_unsaved except [Journal.open, Journal.save, journal.load]
+
 fn main() -> u8 {
   options = cli.read<Options>("walk") catch e { return cli.report(e) }
   exit = perform(options.command) catch failure {
@@ -53,9 +57,15 @@ fn perform(command: Command) -> Exit {
 
 // A failure to save ends the run, so nothing is ever built on a commit that isn't on the disk.
 fn run_script(folder: Path, take input: io.Reader) -> Exit {
+  // Nothing is printed while a version is unsaved, or after a failure to save one.
+  claim never uses Stdout except [print_reply]
+  claim before print_reply(_, _) { Journal.save never failed }
+
   var store = Store.new(), number = 0, lost_work = false
   var log = Journal.open(folder, edit store)
   while input.read_line() is some(line) {
+    invariant store.has_saved_all_versions()
+
     number += 1
     saved_version = store.version()
     reply = sessions.run_line(edit store, line) catch mistake {
@@ -65,15 +75,21 @@ fn run_script(folder: Path, take input: io.Reader) -> Exit {
     // A commit has to be saved before it's reported. New labels wait to be saved with one, so that
     // relabeling has no write of its own that could fail while transactions are open.
     if store.version() > saved_version { log.save(edit store) }
-    io.write_stdout(reply.text)
+    print_reply(store, reply)
     lost_work = lost_work or reply.lost_work
     _ = store.relabel_next()
   }
 
   ending = sessions.unfinished(store)
-  io.write_stdout(ending.text)
+  print_reply(store, ending)
   finish_relabeling(edit store, edit log)
   if lost_work or ending.lost_work { :lost_work } else { :done }
+}
+
+fn print_reply(store: Store, reply: sessions.Reply) {
+  proved require store.has_saved_all_versions()
+
+  io.write_stdout(reply.text)
 }
 
 // If this isn't saved, the route keeps its old labels, and the next run finds the same crowding.

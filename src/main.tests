@@ -82,7 +82,7 @@ test "whatever fails amid commits and relabeling, reported versions survive" wit
   with_route(() => {
     // The folder "dale" shows what each version should be.
     expect run_command("run dale", input: setup + script.replace(";", "\n")).exit_code == 0
-    output = simulate(() => run(script)).stdout
+    CommandResult { stdout: output, stderr: complaint, .. } = simulate(() => run(script))
 
     // The next run carries on from what it finds, and that has to outlast a power cut too.
     expect run("cy: begin; cy: insert z at end; cy: commit").exit_code == 0
@@ -91,6 +91,7 @@ test "whatever fails amid commits and relabeling, reported versions survive" wit
     history = run_command("history hill").stdout
     saved = history.count("by bo")
     expect output.count("committed") <= saved <= output.count("committed") + 1
+    if complaint.contains("wasn't saved") { expect saved == output.count("committed") }
     expect history.contains("version {saved + 2} by cy")
     for version in 0..=saved + 1 {
       expect run_command("show hill {version}") == run_command("show dale {version}")

@@ -32,6 +32,8 @@ pub fn run_line(edit store: Store, line: [u8]) -> Reply {
     }
   }
 
+  claim store.saved == (old store).saved and (old store).history.is_prefix_of(store.history)
+
   // Only a commit makes a version, and it does so exactly when its edits apply to the latest route.
   claim if script.parse(line) fails _ { fails and store.history == (old store).history }
   claim if script.parse(line) returns parsed {
@@ -95,6 +97,8 @@ fn dispatch(edit store: Store, line: [u8]) -> Reply {
 }
 
 fn act(edit store: Store, session: Text, action: Action) -> Reply {
+  claim store.saved == (old store).saved and (old store).history.is_prefix_of(store.history)
+
   text: Text = match action {
     :begin(asked) => {
       version = asked else store.version()

@@ -63,6 +63,9 @@ pub fn Store.new() -> Store { Store { head: Route.new() } }
 
 pub fn Store.version(self) -> Size { @history.size }
 
+// True if replaying just the saved records would give every version.
+pub spec fn Store.has_saved_all_versions(self) -> Bool { history_of(@saved) == @history }
+
 pub fn Store.stops_at(self, version: Size) -> List<Stop> {
   claim succeeds == (version <= @history.size)
   claim if succeeds {
