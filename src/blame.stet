@@ -1,4 +1,6 @@
 // Finds the committed edit that a conflict comes from.
+must only panic explicitly
+
 import ./drafts { Commit, is_valid, order_after }
 import ./edits {
   Conflict, Edit, Gap, all_edited, all_hold, are_neighbors, edited, holds, is_link, link, removed,
@@ -39,8 +41,7 @@ pub fn find_cause(history: [Commit], conflict: Conflict) -> Cause {
   proved require is_valid(history)
   proved require any base in 0..history.size + 1 { arose_since(history, base, conflict) }
 
-  // It's always found, among the commits that the session hadn't seen.
-  claim has_no_cause never called
+  // It's among the commits that the session hadn't seen.
   claim every base in 0..history.size + 1 {
     if arose_since(history, base, conflict) { base < result.version }
   }
@@ -71,10 +72,8 @@ pub fn find_cause(history: [Commit], conflict: Conflict) -> Cause {
   }
 
   proof none_arose(history, 0, conflict)
-  has_no_cause()
+  never
 }
-
-fn has_no_cause() -> never { panic("a conflict has a cause") }
 
 fn causes(change: Edit, conflict: Conflict) -> Bool {
   claim result == spoils(change, conflict)

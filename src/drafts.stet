@@ -1,4 +1,6 @@
 // Snapshots of the route, which a transaction can edit in private.
+must only panic explicitly
+
 import ./edits { Edit, all_edited, all_hold }
 import ./order { has_no_repeats }
 import ./route { Route, Stop }
@@ -72,10 +74,8 @@ pub fn Draft.reset(edit self, history: [Commit], version: Size) {
   while @base < version {
     invariant @base <= version and @route.order() == order_after(history[..@base])
 
-    edits.apply_all(edit @route, history[@base].changes) catch _ {
-      panic("a commit applies to the version before it")
-    }
-
+    proof one_more_commit(history, @base)
+    edits.apply_all(edit @route, history[@base].changes) catch _ { never }
     @base += 1
   }
 }
@@ -97,8 +97,11 @@ proof fn one_more_commit(history: [Commit], version: Int) {
   spec before = order_after(history[..version])
   spec after = order_after(history[..version + 1])
   claim after == all_edited(before, history[version].changes)
+  claim all_hold(before, history[version].changes)
+    and edits.can_undo(after, history[version].changes)
   claim before == edits.all_undone(after, history[version].changes)
 
   valid_up_to(history, version)
+  valid_up_to(history, version + 1)
   edits.undoing_all(before, history[version].changes)
 }

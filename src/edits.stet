@@ -1,5 +1,7 @@
 // Edits to a route. Each names the neighbors that it relies on, and applies to any route in which
 // they still hold, wherever they are in it and whatever their labels.
+must only panic explicitly
+
 import ./order { are_new, cut, cutting, has_no_repeats, position, slot_after, spliced, splicing }
 import ./route { Route, Stop }
 
@@ -74,6 +76,17 @@ pub spec fn undone(walk: [Stop], change: Edit) -> [Stop] {
   }
 }
 
+pub spec fn undo_holds(walk: [Stop], change: Edit) -> Bool {
+  opaque
+  match change {
+    :insert(stop, into) => fills(walk, [stop], into)
+    :remove(stop, from) => position(walk, stop) < 0 and are_neighbors(walk, from)
+    :move(stretch, from, into) =>
+      fills(walk, stretch, into) and are_neighbors(removed(walk, stretch, into), from)
+    :reverse(stretch, within) => fills(walk, stretch.reversed(), within)
+  }
+}
+
 // True if each edit holds once those before it have been made.
 pub spec fn all_hold(walk: [Stop], changes: [Edit]) -> Bool {
   last = changes.last() else return true
@@ -84,6 +97,11 @@ pub spec fn all_hold(walk: [Stop], changes: [Edit]) -> Bool {
 pub spec fn all_edited(walk: [Stop], changes: [Edit]) -> [Stop] {
   last = changes.last() else return walk
   edited(all_edited(walk, changes[..changes.size - 1]), last)
+}
+
+pub spec fn can_undo(walk: [Stop], changes: [Edit]) -> Bool {
+  last = changes.last() else return true
+  undo_holds(walk, last) and can_undo(undone(walk, last), changes[..changes.size - 1])
 }
 
 pub spec fn all_undone(walk: [Stop], changes: [Edit]) -> [Stop] {
@@ -258,18 +276,21 @@ pub fn apply_all(edit route: Route, changes: [Edit]) {
 
 // Takes back the edits that were last applied.
 pub fn undo_all(edit route: Route, changes: [Edit]) {
+  proved require can_undo(route.order(), changes)
   claim route.order() == all_undone((old route).order(), changes)
 
   for left, change in reverse changes {
     invariant all_undone(route.order(), changes[..left]) == all_undone((old route).order(), changes)
+    invariant can_undo(route.order(), changes[..left])
 
-    apply(edit route, change.inverse()) catch _ { panic("the latest edit can be taken back") }
+    apply(edit route, change.inverse()) catch _ { never }
   }
 }
 
 // Returns the edit that takes this one back.
 pub fn Edit.inverse(self) -> Edit {
   claim every walk: [Stop] { edited(walk, result) == undone(walk, self) }
+  claim every walk: [Stop] { holds(walk, result) == undo_holds(walk, self) }
 
   match self {
     :insert(stop, gap) => :remove(stop, gap)
@@ -344,6 +365,6 @@ fn take_out(edit route: Route, stops: [Stop], from: Gap) {
 }
 
 // Of stops that fill a gap, returns the pair of neighbors that meet just before position `at`.
-pub fn link(stops: [Stop], gap: Gap, at: Int) -> Gap {
+pub fn link(stops: [Stop], gap: Gap, at: Size) -> Gap {
   Gap { before: stops.get(at - 1) else gap.before, after: stops.get(at) else gap.after }
 }

@@ -1,4 +1,5 @@
 // The arithmetic of position labels. Sorting stops by their labels gives the walking order.
+must only panic explicitly
 
 // Labels run from 0 up to this, so there are more of them than a route can have stops.
 pub const limit = 1 << levels

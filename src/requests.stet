@@ -1,5 +1,7 @@
 // Turns what a carrier asks for, such as "just after the blue stairs", into an edit that names all
 // the neighbors they could see when they asked.
+must only panic explicitly
+
 import ./edits { Edit, Gap, Stretch, are_neighbors, edited, fills, holds, removed }
 import ./order { has_no_repeats, position }
 import ./route { Route, Stop }
@@ -147,5 +149,7 @@ fn gap_around(route: Route, first: Stop, last: Stop) -> Gap {
 }
 
 fn stretch_of(route: Route, first: Stop, last: Stop) -> Stretch {
+  proved require route.reaches(first) and route.reaches(last)
+
   route.stretch(first, last) else fail BadRequest.backward(first, last)
 }

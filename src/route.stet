@@ -1,5 +1,7 @@
 // One state of the route: its stops, each with a position label. Other modules say where things go
 // by naming stops, so nothing outside this one can come to depend on a label.
+must only panic explicitly
+
 import sorted
 import ./labels { Span }
 import ./order { are_new, cut, has_no_repeats, position, slot_after, spliced }
@@ -28,6 +30,11 @@ spec fn order_of(rows: [Row]) -> [Stop] { rows.map(row => row.value) }
 // The stops in walking order.
 pub spec fn Route.order(self) -> [Stop] { order_of(@stop_at.entries()) }
 
+// True of a stop that's on the route, and of the route's start and end.
+pub spec fn Route.reaches(self, stop: Stop?) -> Bool {
+  if stop is some(named) { position(@order(), named) >= 0 } else { true }
+}
+
 // How many stops have a lower label than this.
 spec fn Route.rank(self, label: Int) -> Int { sorted.count_below(@stop_at.entries(), label) }
 
@@ -52,16 +59,18 @@ pub fn Route.stops(self) -> List<Stop> {
 }
 
 pub fn Route.label(self, stop: Stop) -> Int {
+  proved require @reaches(stop)
   claim 0 <= result < labels.limit and position(@order(), stop) >= 0
   claim @rank(result) == position(@order(), stop) and @rank(result + 1) == @rank(result) + 1
 
-  label = @label_of.get(stop) else panic("the stop is on the route")
+  label = @label_of.get(stop) else never
   proof @rank_of_row(position(@order(), stop))
   label
 }
 
 // Returns the stop that follows a stop, or that follows the start.
 pub fn Route.next(self, stop: Stop?) -> Stop? {
+  proved require @reaches(stop)
   claim result == @order().get(slot_after(@order(), stop))
 
   entry = try @stop_at.iter().at_least(@first_label_after(stop)).first()
@@ -70,6 +79,7 @@ pub fn Route.next(self, stop: Stop?) -> Stop? {
 
 // Returns the stop that comes before a stop, or before the end.
 pub fn Route.previous(self, stop: Stop?) -> Stop? {
+  proved require @reaches(stop)
   spec at = if stop is some(named) { position(@order(), named) } else { @order().size }
   claim result == @order().get(at - 1)
 
@@ -81,6 +91,7 @@ pub fn Route.previous(self, stop: Stop?) -> Stop? {
 
 // Returns the stops from `first` through `last`, or none if `last` is walked before `first`.
 pub fn Route.stretch(self, first: Stop, last: Stop) -> List<Stop>? {
+  proved require @reaches(first) and @reaches(last)
   spec from = position(@order(), first)
   spec to = position(@order(), last)
   claim (result is none) == (to < from)
@@ -98,7 +109,7 @@ pub fn Route.stretch(self, first: Stop, last: Stop) -> List<Stop>? {
 // Puts new stops just after a stop, or at the start. It never runs out of labels: if too few are
 // free there, it relabels the surroundings at once.
 pub fn Route.put(edit self, stops: [Stop], after: Stop?) {
-  proved require are_new(stops, @order())
+  proved require are_new(stops, @order()) and @reaches(after)
   claim @order() == spliced((old self).order(), slot_after((old self).order(), after), stops)
 
   free = @free_after(after)
@@ -117,12 +128,14 @@ pub fn Route.put(edit self, stops: [Stop], after: Stop?) {
 
 // Removes the stops from `first` through `last`.
 pub fn Route.take_out(edit self, first: Stop, last: Stop) {
+  proved require 0 <= position(@order(), first) <= position(@order(), last)
   claim @order() == cut(
     (old self).order(),
     position((old self).order(), first),
     position((old self).order(), last) + 1,
   )
 
+  proof if @label(last) < @label(first) { @ranks_ascend(@label(last) + 1, @label(first)) }
   _ = @lift(Span { low: @label(first), high: @label(last) + 1 })
 }
 
@@ -133,6 +146,7 @@ pub fn Route.is_crowded(self, stop: Stop) -> Bool {
 
 // Spreads out the labels of the stretch around a stop, and returns that stretch.
 pub fn Route.relabel_around(edit self, stop: Stop) -> List<Stop> {
+  proved require @reaches(stop)
   claim @order() == (old self).order()
 
   window = labels.roomy_window(@label(stop), span => @count_in(span))
@@ -148,6 +162,7 @@ pub fn Route.relabel_all(edit self) {
 }
 
 fn Route.first_label_after(self, stop: Stop?) -> Int {
+  proved require @reaches(stop)
   claim 0 <= result <= labels.limit and @rank(result) == slot_after(@order(), stop)
 
   if stop is some(named) { @label(named) + 1 } else { 0 }
@@ -155,6 +170,7 @@ fn Route.first_label_after(self, stop: Stop?) -> Int {
 
 // Returns the unused labels between a stop, or the start, and whatever follows it.
 fn Route.free_after(self, stop: Stop?) -> Span {
+  proved require @reaches(stop)
   claim @rank(result.low) == slot_after(@order(), stop) and @rank(result.high) == @rank(result.low)
 
   low = @first_label_after(stop)
@@ -251,6 +267,7 @@ fn Route.add(edit self, stop: Stop, label: Int) {
 }
 
 fn Route.remove(edit self, stop: Stop) {
+  proved require @reaches(stop)
   spec at = position((old self).order(), stop)
   claim at >= 0 and @order() == cut((old self).order(), at, at + 1)
   claim every other: Int {

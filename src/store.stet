@@ -1,4 +1,6 @@
 // The engine: the latest route, the commits that led to it, and each session's open transaction.
+must only panic explicitly
+
 import ./drafts { Commit, Draft, is_valid, order_after }
 import ./edits { Conflict, Edit, all_edited, all_hold }
 import ./order { has_no_repeats }
@@ -149,10 +151,8 @@ pub fn Store.commit(edit self, session: Text) -> Outcome {
   if refusal is some(reason) { return :refused(reason) }
   if commit.changes.is_empty() { return :unchanged }
 
-  @perform(:commit(commit)) catch _ {
-    panic("edits that apply to a copy of the head apply to the head")
-  }
-
+  // Edits that apply to a copy of the head apply to the head.
+  @perform(:commit(commit)) catch _ { never }
   :committed(@version())
 }
 

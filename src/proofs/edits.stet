@@ -64,6 +64,7 @@ proof fn adding(walk: [Stop], stops: [Stop], gap: Gap) {
 proof fn undoing(walk: [Stop], change: Edit) {
   require has_no_repeats(walk) and holds(walk, change)
   claim has_no_repeats(edited(walk, change)) and undone(edited(walk, change), change) == walk
+  claim undo_holds(edited(walk, change), change)
 
   match change {
     :insert(stop, into) => adding(walk, [stop], into)
@@ -82,6 +83,7 @@ pub proof fn undoing_all(walk: [Stop], changes: [Edit]) {
   require has_no_repeats(walk) and all_hold(walk, changes)
   claim has_no_repeats(all_edited(walk, changes))
   claim all_undone(all_edited(walk, changes), changes) == walk
+  claim can_undo(all_edited(walk, changes), changes)
 
   if changes.last() is some(last) {
     undoing_all(walk, changes[..changes.size - 1])
