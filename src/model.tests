@@ -7,12 +7,30 @@ import ./store { Store }
 type Walk = List<Text>
 type Pair = (Text, Text)
 
-// An edit, seen only as the neighbors that it needs and those that it leaves in their place.
+// Half of an edit or all of it, seen only as the neighbors that it needs and those that it leaves
+// in their place.
 data Rewiring { needs: List<Pair>, makes: List<Pair>, new_stop: Text? = none }
 
-data Session { walk: Walk, rewirings: List<Rewiring> = [] }
+// An edit, and the words that should be printed for it.
+data Change { words: Text, rewirings: List<Rewiring> }
 
-type Trial { store: Store, versions: List<Walk>, open: Map<Text, Session>, dice: random.Rng }
+data Session { walk: Walk, changes: List<Change> = [] }
+
+// A committed edit, with the walks on each side of it.
+data Step { credit: Text, before: Walk, after: Walk }
+
+// What an edit needs and doesn't find.
+type Want = stop(Text) | free_name(Text) | neighbors(Pair)
+
+data Obstacle { want: Want, finding: Text }
+
+type Trial {
+  dice: random.Rng,
+  store: Store = Store.new(),
+  versions: List<Walk> = [[]],
+  steps: List<Step> = [],
+  open: Map<Text, Session> = Map(),
+}
 
 fn pairs(names: [Text]) -> List<Pair> {
   List.filled_by(names.size - 1, at => (copy names[at], copy names[at + 1]))
@@ -27,12 +45,48 @@ fn framed(before: Text, middle: [Text], after: Text) -> Walk {
   names
 }
 
-// Returns none if something that an edit needs no longer holds.
-fn rewired(walk: Walk, rewirings: [Rewiring]) -> Walk? {
+fn spoken(name: Text) -> Text {
+  match name {
+    "^" => "the start"
+    "$" => "the end"
+    else => "\"{name}\""
+  }
+}
+
+fn between(pair: Pair) -> Text { "between {spoken(pair.0)} and {spoken(pair.1)}" }
+
+fn Want.is_met_by(self, walk: Walk) -> Bool {
+  match self {
+    :stop(name) => walk.has(name)
+    :free_name(name) => not walk.has(name)
+    :neighbors(pair) => pairs(with_ends(walk)).has(pair)
+  }
+}
+
+fn check_pair(links: [Pair], pair: Pair) {
+  for name in [pair.0, pair.1] {
+    if not links.any(link => link.0 == name or link.1 == name) {
+      fail Obstacle { want: :stop(name), finding: "{spoken(name)} isn't on the route" }
+    }
+  }
+
+  for (before, after) in links {
+    if before == pair.0 and after != pair.1 {
+      finding = "{spoken(before)} is followed by {spoken(after)}, not {spoken(pair.1)}"
+      fail Obstacle { want: :neighbors(pair), finding }
+    }
+  }
+}
+
+// Fails with an Obstacle if something that the edit needs no longer holds.
+fn rewired(walk: Walk, change: Change) -> Walk {
   var links = pairs(with_ends(walk))
-  for rewiring in rewirings {
-    if not rewiring.needs.all(pair => links.has(pair)) { return none }
-    if links.any(pair => rewiring.new_stop == pair.0) { return none }
+  for rewiring in change.rewirings {
+    if rewiring.new_stop is some(name) and walk.has(name) {
+      fail Obstacle { want: :free_name(name), finding: "{spoken(name)} is already on the route" }
+    }
+
+    for pair in rewiring.needs { check_pair(links, pair) }
     links.retain(pair => not rewiring.needs.has(pair))
     links.extend(rewiring.makes)
   }
@@ -55,72 +109,109 @@ fn Trial.shown(edit self, line: Str) -> Walk {
   text.lines()[1..].map(row => copy (row.cut_text(". ").1 else panic("a numbered stop")))
 }
 
-fn Session.cut(edit self, from: Int, to: Int) -> Walk {
+fn Session.cut(edit self, from: Int, to: Int) -> Rewiring {
   padded = with_ends(@walk)
-  stretch = @walk[from..to].list()
-  @rewirings.push(Rewiring {
-    needs: pairs(padded[from..to + 2]),
-    makes: pairs(framed(padded[from], [], padded[to + 1])),
-  })
-
   @walk.remove_range(from, to)
-  stretch
+  Rewiring { needs: pairs(padded[from..to + 2]), makes: [(padded[from], padded[to + 1])] }
 }
 
-// Returns the ways in which a script could name that place.
-fn Session.paste(edit self, at: Int, stretch: Walk, new_stop: Text? = none) -> List<Text> {
+fn Session.paste(edit self, at: Int, stretch: Walk) -> Rewiring {
   padded = with_ends(@walk)
-  (before, after) = (padded[at], padded[at + 1])
-  @rewirings.push(Rewiring {
-    needs: pairs(padded[at..at + 2]),
-    makes: pairs(framed(before, stretch, after)),
-    new_stop,
-  })
-
   @walk.replace_range(at, at, stretch)
+  Rewiring {
+    needs: pairs(padded[at..at + 2]),
+    makes: pairs(framed(padded[at], stretch, padded[at + 1])),
+  }
+}
 
+// Returns one of the ways in which a script could name a gap.
+fn place(gap: Pair, edit dice: random.Rng) -> Text {
+  (before, after) = gap
   var places = List<Text>()
   places.push(if before == "^" { "at start" } else { "after {before}" })
   places.push(if after == "$" { "at end" } else { "before {after}" })
   if before != "^" and after != "$" { places.push("between {before} and {after}") }
-  places
+  places[dice.below(places.size)]
 }
 
-// Makes a random edit, and returns the words that ask for it.
+fn ends(stretch: Walk) -> Text {
+  if stretch.size == 1 { return spoken(stretch[0]) }
+  "{spoken(stretch[0])} through {spoken(stretch[stretch.size - 1])}"
+}
+
+// Each of these makes an edit, and returns the words that ask for it.
+fn Session.insert(edit self, name: Text, at: Int, edit dice: random.Rng) -> Text {
+  pasted = Rewiring { ..@paste(at, [name]), new_stop: name }
+  words = "insert {spoken(name)} {between(pasted.needs[0])}"
+  @changes.push(Change { words, rewirings: [pasted] })
+  "insert {name} {place(pasted.needs[0], edit dice)}"
+}
+
+fn Session.remove(edit self, at: Int) -> Text {
+  name = @walk[at]
+  cut = @cut(at, at + 1)
+  words = "remove {spoken(name)} from {between(cut.makes[0])}"
+  @changes.push(Change { words, rewirings: [cut] })
+  "remove {name}"
+}
+
+fn Session.reverse(edit self, from: Int, to: Int) -> Text {
+  stretch = @walk[from..to].list()
+  cut = @cut(from, to)
+  pasted = @paste(from, stretch.reversed())
+  words = "reverse {ends(stretch)} {between(cut.makes[0])}"
+  @changes.push(Change { words, rewirings: [cut, pasted] })
+  "reverse {stretch[0]} through {stretch[stretch.size - 1]}"
+}
+
+// `at` is a position among the stops that stay.
+fn Session.move(edit self, from: Int, to: Int, at: Int, edit dice: random.Rng) -> Text {
+  stretch = @walk[from..to].list()
+  cut = @cut(from, to)
+  pasted = @paste(at, stretch)
+  words = "move {ends(stretch)} from {between(cut.makes[0])} to {between(pasted.needs[0])}"
+  @changes.push(Change { words, rewirings: [cut, pasted] })
+  "move {ends(stretch)} {place(pasted.needs[0], edit dice)}"
+}
+
 fn Session.improvise(edit self, edit dice: random.Rng) -> Text {
   name = "s{dice.below(16)}"
-  from = @walk.find(name) else {
-    places = @paste(dice.below(@walk.size + 1), [name], new_stop: name)
-    return "insert {name} {places[dice.below(places.size)]}"
+  from = @walk.find(name) else return @insert(name, dice.below(@walk.size + 1), edit dice)
+  to = min(from + 1 + dice.below(4), @walk.size)
+  match dice.below(5) {
+    0 => @remove(from)
+    1 | 2 => @reverse(from, to)
+    else => @move(from, to, dice.below(@walk.size - (to - from) + 1), edit dice)
   }
-
-  kind = dice.below(5)
-  if kind == 0 {
-    _ = @cut(from, from + 1)
-    return "remove {name}"
-  }
-
-  stretch = @cut(from, min(from + 1 + dice.below(4), @walk.size))
-  ends = "{name} through {stretch[stretch.size - 1]}"
-  if kind <= 2 {
-    _ = @paste(from, stretch.reversed())
-    return "reverse {ends}"
-  }
-
-  places = @paste(dice.below(@walk.size + 1), stretch)
-  "move {ends} {places[dice.below(places.size)]}"
 }
 
-fn Trial.commit(edit self, name: Text, session: Session) {
-  reply = @say("{name}: commit")
-  if session.rewirings.is_empty() {
-    expect reply == "{name}: nothing to commit\n"
-  } else if rewired(@versions[@versions.size - 1], session.rewirings) is some(walk) {
-    expect reply == "{name}: committed version {@versions.size}\n"
-    @versions.push(walk)
-  } else {
-    expect reply.starts_with("{name}: conflict")
+fn Trial.explanation(self, change: Change, obstacle: Obstacle) -> Text {
+  want = obstacle.want
+  cause = @steps.last_where(step => want.is_met_by(step.before) and not want.is_met_by(step.after))
+  """
+    conflict, so nothing was committed
+      wanted to {change.words}
+      but now {obstacle.finding}
+      because of {cause?.credit else panic("some edit took away what was wanted")}
+
+    """
+}
+
+// Returns what the session should be told.
+fn Trial.commit(edit self, name: Text, session: Session) -> Text {
+  if session.changes.is_empty() { return "nothing to commit\n" }
+
+  version = @versions.size
+  var walk = @versions[version - 1], steps = List<Step>()
+  for change in session.changes {
+    after = rewired(walk, change) catch obstacle { return @explanation(change, obstacle) }
+    steps.push(Step { credit: "version {version} by {name}: {change.words}", before: walk, after })
+    walk = after
   }
+
+  @steps.append(steps)
+  @versions.push(walk)
+  "committed version {version}\n"
 }
 
 fn Trial.take_turn(edit self, name: Text) {
@@ -134,17 +225,21 @@ fn Trial.take_turn(edit self, name: Text) {
   expect @shown("{name}: show") == session.walk
   match @dice.below(12) {
     0 => { _ = @say("{name}: abort") }
-    1..=4 => @commit(name, session)
+    1..=4 => {
+      reply = @say("{name}: commit")
+      expect reply == "{name}: {@commit(name, session)}"
+    }
     else => {
-      words = session.improvise(edit @dice)
-      _ = @say("{name}: {words}")
+      request = session.improvise(edit @dice)
+      change = session.changes[session.changes.size - 1]
+      expect @say("{name}: {request}") == "{name}: will {change.words}\n"
       @open[name] = session
     }
   }
 }
 
 test "sessions that act at once match the model, however the stops are relabeled" (seed: u32) {
-  var trial = Trial { store: Store.new(), versions: [[]], open: Map(), dice: random.new(seed) }
+  var trial = Trial { dice: random.new(seed) }
   for _ in 0..300 {
     trial.take_turn("carrier{trial.dice.below(3)}")
     if trial.dice.below(10) == 0 { _ = trial.say("relabel") }
