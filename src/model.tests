@@ -9,12 +9,16 @@ type Pair = (Text, Text)
 
 // Half of an edit or all of it, seen only as the neighbors that it needs and those that it leaves
 // in their place.
-data Rewiring { needs: List<Pair>, makes: List<Pair>, new_stop: Text? = none }
+data Rewiring { needs: List<Pair>, makes: List<Pair>, lays: Walk = [], new_stop: Text? = none }
 
 // An edit, and the words that should be printed for it.
 data Change { words: Text, rewirings: List<Rewiring> }
 
-data Session { walk: Walk, changes: List<Change> = [] }
+data Session {
+  walk: Walk,
+  changes: List<Change> = [],
+  relabeled: Set<Text> = Set(),  // The stops that were relabeled in the background meanwhile.
+}
 
 // A committed edit, with the walks on each side of it.
 data Step { credit: Text, before: Walk, after: Walk }
@@ -24,8 +28,18 @@ type Want = stop(Text) | free_name(Text) | neighbors(Pair)
 
 data Obstacle { want: Want, finding: Text }
 
+// How often a trial met the cases that need crowding. This has no say in what the model expects.
+data Tally {
+  commits_out_of_labels: Int = 0,
+
+  // Edits that committed though a stop that they relied on had been relabeled, by their kind.
+  relabeled_under: Map<Text, Int> = Map(),
+}
+
 type Trial {
   dice: random.Rng,
+  is_crowded: Bool,
+  met: Tally = Tally {},
   store: Store = Store.new(),
   versions: List<Walk> = [[]],
   steps: List<Step> = [],
@@ -121,6 +135,7 @@ fn Session.paste(edit self, at: Int, stretch: Walk) -> Rewiring {
   Rewiring {
     needs: pairs(padded[at..at + 2]),
     makes: pairs(framed(padded[at], stretch, padded[at + 1])),
+    lays: stretch,
   }
 }
 
@@ -214,36 +229,114 @@ fn Trial.commit(edit self, name: Text, session: Session) -> Text {
   "committed version {version}\n"
 }
 
+// Sends the line for a session's latest edit.
+fn Trial.ask(edit self, name: Text, session: Session, request: Text) {
+  change = session.changes[session.changes.size - 1]
+  expect @say("{name}: {request}") == "{name}: will {change.words}\n"
+}
+
+// Uses up the labels in one gap, by having two stops leapfrog into it. They end as they began, so
+// this spoils nobody's edits, unless it goes on to move a whole stretch into that gap.
+fn Trial.squeeze(edit self, name: Text, edit session: Session) {
+  size = session.walk.size
+  if size < 8 { return }
+
+  at = @dice.below(size - 6)
+  for _ in 0..2 * (1 + @dice.below(16)) {
+    request = session.move(at + 1, at + 2, at, edit @dice)
+    @ask(name, session, request)
+  }
+
+  if @dice.below(3) == 0 {
+    from = at + 1 + @dice.below(size - at - 4)
+    request = session.move(from, from + 4, at, edit @dice)
+    @ask(name, session, request)
+  }
+}
+
+fn Trial.labels(self) -> Map<Text, Int> {
+  Map.of(@store.head.stops(), stop => (copy stop, @store.head.label(stop)))
+}
+
+// True if a stop that the session didn't place has had its label changed.
+fn Trial.has_shifted_others(self, session: Session, labels: Map<Text, Int>) -> Bool {
+  placed =
+    session.changes.flat_map(change => change.rewirings.flat_map(rewiring => copy rewiring.lays))
+  @labels().any((stop, label) => not placed.has(stop) and labels.get(stop) != label)
+}
+
+fn Trial.finish(edit self, name: Text, session: Session) {
+  labels = @labels()
+  version = @versions.size
+  reply = @say("{name}: commit")
+  expect reply == "{name}: {@commit(name, session)}"
+  if @versions.size == version {
+    expect @labels() == labels
+    return
+  }
+
+  if @has_shifted_others(session, labels) { @met.commits_out_of_labels += 1 }
+  for change in session.changes {
+    if change.rewirings.any(rewiring => rewiring.needs.any(pair => session.relabeled.has(pair.0))) {
+      @met.relabeled_under.increment(change.words.cut(' ').0)
+    }
+  }
+}
+
+fn Trial.begin(edit self, name: Text, version: Int) -> Session {
+  expect @say("{name}: begin at {version}") == "{name}: began at version {version}\n"
+  Session { walk: @versions[version] }
+}
+
+// Crowds the latest route, under whatever transactions are open.
+fn Trial.crowd(edit self) {
+  var session = @begin("depot", @versions.size - 1)
+  @squeeze("depot", edit session)
+  @finish("depot", session)
+}
+
 fn Trial.take_turn(edit self, name: Text) {
   var session = @open.swap_remove(name) else {
     version = if @dice.below(4) == 0 { @dice.below(@versions.size) } else { @versions.size - 1 }
-    _ = @say("{name}: begin at {version}")
-    @open[name] = Session { walk: @versions[version] }
+    begun = @begin(name, version)
+    @open[name] = begun
     return
   }
 
   expect @shown("{name}: show") == session.walk
   match @dice.below(12) {
     0 => { _ = @say("{name}: abort") }
-    1..=4 => {
-      reply = @say("{name}: commit")
-      expect reply == "{name}: {@commit(name, session)}"
+    1..=4 => @finish(name, session)
+    5 if @is_crowded => {
+      @squeeze(name, edit session)
+      @open[name] = session
     }
     else => {
       request = session.improvise(edit @dice)
-      change = session.changes[session.changes.size - 1]
-      expect @say("{name}: {request}") == "{name}: will {change.words}\n"
+      @ask(name, session, request)
       @open[name] = session
     }
   }
 }
 
-test "sessions that act at once match the model, however the stops are relabeled" (seed: u32) {
-  var trial = Trial { dice: random.new(seed) }
-  for _ in 0..300 {
+fn Trial.relabel_in_background(edit self) {
+  labels = @labels()
+  if not @store.relabel_next() { return }
+
+  moved: List<Text> =
+    @labels().filter_map((stop, label) => if labels[stop] == label { none } else { stop })
+  for name in @open.keys() { @open[name].relabeled.extend(moved) }
+}
+
+// A crowded trial never relabels everything, and lets the background work fall behind.
+fn run_trial(seed: u32, is_crowded: Bool, turns: Int) -> Trial {
+  var trial = Trial { dice: random.new(seed), is_crowded }
+  for _ in 0..turns {
     trial.take_turn("carrier{trial.dice.below(3)}")
-    if trial.dice.below(10) == 0 { _ = trial.say("relabel") }
-    _ = trial.store.relabel_next()
+    if is_crowded and trial.dice.below(5) == 0 { trial.crowd() }
+    if not is_crowded and trial.dice.below(10) == 0 { _ = trial.say("relabel") }
+    if not is_crowded or trial.dice.below(2) == 0 { trial.relabel_in_background() }
+    expect trial.shown("show") == trial.versions[trial.versions.size - 1]
   }
 
   // A restart finds every version as it was.
@@ -253,4 +346,20 @@ test "sessions that act at once match the model, however the stops are relabeled
   trial.store.replay(records)
   for version, walk in copy trial.versions { expect trial.shown("show {version}") == walk }
   expect trial.say("labels") == labels
+  trial
+}
+
+test "sessions that act at once match the model, however the stops are relabeled" (seed: u32) {
+  _ = run_trial(seed, is_crowded: false, turns: 300)
+}
+
+test "they match it when the labels are crowded too" (seed: u32) {
+  _ = run_trial(seed, is_crowded: true, turns: 300)
+}
+
+// Without this, a change to the labels' spacing could leave the last test with no crowding to meet.
+test "a crowded trial does run out of labels, and relabels under moves and reversals" {
+  met = run_trial(each(1, 2, 3), is_crowded: true, turns: 1500).met
+  expect met.commits_out_of_labels > 0
+  for kind in ["insert", "move", "reverse"] { expect met.relabeled_under.has(kind) }
 }
