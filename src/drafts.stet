@@ -74,7 +74,6 @@ pub fn Draft.reset(edit self, history: [Commit], version: Size) {
   while @base < version {
     invariant @base <= version and @route.order() == order_after(history[..@base])
 
-    proof one_more_commit(history, @base)
     edits.apply_all(edit @route, history[@base].changes) catch _ { never }
     @base += 1
   }
@@ -102,6 +101,5 @@ proof fn one_more_commit(history: [Commit], version: Int) {
   claim before == edits.all_undone(after, history[version].changes)
 
   valid_up_to(history, version)
-  valid_up_to(history, version + 1)
   edits.undoing_all(before, history[version].changes)
 }

@@ -222,14 +222,8 @@ pub proof fn edit_lands(walk: [Stop], change: Edit) {
   match change {
     :insert(stop, into) => adding(walk, [stop], into)
     :remove(stop, from) => removing(walk, [stop], from)
-    :move(stretch, from, into) => {
-      removing(walk, stretch, from)
-      adding(removed(walk, stretch, from), stretch, into)
-    }
-    :reverse(stretch, within) => {
-      removing(walk, stretch, within)
-      adding(removed(walk, stretch, within), stretch.reversed(), within)
-    }
+    :move(stretch, from, into) => adding(removed(walk, stretch, from), stretch, into)
+    :reverse(stretch, within) => adding(removed(walk, stretch, within), stretch.reversed(), within)
   }
 }
 
@@ -281,7 +275,6 @@ pub fn undo_all(edit route: Route, changes: [Edit]) {
 
   for left, change in reverse changes {
     invariant all_undone(route.order(), changes[..left]) == all_undone((old route).order(), changes)
-    invariant can_undo(route.order(), changes[..left])
 
     apply(edit route, change.inverse()) catch _ { never }
   }
@@ -360,7 +353,6 @@ fn take_out(edit route: Route, stops: [Stop], from: Gap) {
   }
 
   check_stretch(route, stops, from)
-  proof removing(was, stops, from)
   route.take_out(stops[0], stops[stops.size - 1])
 }
 

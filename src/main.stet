@@ -64,6 +64,7 @@ fn run_script(folder: Path, take input: io.Reader) -> Exit {
   var store = Store.new(), number = 0, lost_work = false
   var log = Journal.open(folder, edit store)
   while input.read_line() is some(line) {
+    // Each line starts with every version on the disk.
     invariant store.has_saved_all_versions()
 
     number += 1

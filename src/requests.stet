@@ -98,15 +98,11 @@ pub proof fn does_what_was_asked(walk: [Stop], request: Request, change: Edit) {
       position(now, first) == position(walk, last) and position(now, last) == position(walk, first)
   }
 
-  edits.edit_lands(walk, change)
   match change {
     :insert(stop, into) => edits.ends_of_stretch(now, [stop], into)
     :remove(stop, _) => edits.no_stop_is_lost(walk, change, stop)
     :move(stretch, _, into) => edits.ends_of_stretch(now, stretch, into)
-    :reverse(stretch, within) => {
-      edits.ends_of_stretch(walk, stretch, within)
-      edits.ends_of_stretch(now, stretch.reversed(), within)
-    }
+    :reverse(_, _) => {}
   }
 }
 

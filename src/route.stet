@@ -135,7 +135,6 @@ pub fn Route.take_out(edit self, first: Stop, last: Stop) {
     position((old self).order(), last) + 1,
   )
 
-  proof if @label(last) < @label(first) { @ranks_ascend(@label(last) + 1, @label(first)) }
   _ = @lift(Span { low: @label(first), high: @label(last) + 1 })
 }
 

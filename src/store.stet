@@ -180,7 +180,6 @@ fn rebase(edit draft: Draft, history: [Commit]) -> Refusal? {
     proof edits.one_more_edit(order_after(history), changes, done)
     draft.apply(change) catch conflict {
       proof drafts.valid_up_to(history, old draft.base)
-      proof drafts.valid_up_to(history, history.size)
       proof edits.conflict_is_real(snapshot, order_after(history), changes, done, conflict)
       return Refusal { change, conflict }
     }
@@ -196,7 +195,6 @@ pub fn Store.relabel_next(edit self) -> Bool {
 
   while @crowded.pop_front() is some(stop) {
     if @head.is_crowded(stop) {
-      proof records.one_more_record(@saved + @unsaved, :relabel_around(stop))
       _ = @head.relabel_around(stop)
       @unsaved.push(:relabel_around(stop))
       return true
@@ -209,7 +207,6 @@ pub fn Store.relabel_next(edit self) -> Bool {
 pub fn Store.relabel_all(edit self) {
   claim @history == old @history and identical(@open, old @open)
 
-  proof records.one_more_record(@saved + @unsaved, :relabel_all)
   @head.relabel_all()
   @unsaved.push(:relabel_all)
 }
@@ -251,7 +248,6 @@ fn Store.perform(edit self, take record: Record) {
   claim @history
     == if succeeds and old record is :commit(added) { old @history + [added] } else { old @history }
 
-  proof records.one_more_record(@saved + @unsaved, record)
   match record {
     :commit(commit) => {
       edits.apply_all(edit @head, commit.changes)

@@ -40,11 +40,8 @@ proof fn parted_by_move(walk: [Stop], stops: [Stop], from: Gap, into: Gap, pair:
   claim (are_neighbors(walk, pair) and not are_neighbors(edits.added(rest, stops, into), pair))
     == (from != into and (is_at_an_end(stops, from, pair) or pair == into))
 
-  edits.removing(walk, stops, from)
   edits.neighbors_after_removing(walk, stops, from, pair)
   edits.neighbors_after_adding(rest, stops, into, pair)
-  kinds_of_link(stops, from, pair)
-  kinds_of_link(stops, into, pair)
 }
 
 proof fn kinds_of_link(stops: [Stop], gap: Gap, pair: Gap) {
@@ -65,11 +62,8 @@ proof fn parted_by_reversal(walk: [Stop], stops: [Stop], within: Gap, pair: Gap)
       and not are_neighbors(edits.added(rest, stops.reversed(), within), pair))
     == (stops.size > 1 and is_link(stops, within, pair))
 
-  edits.removing(walk, stops, within)
   edits.neighbors_after_removing(walk, stops, within, pair)
   edits.neighbors_after_adding(rest, stops.reversed(), within, pair)
-  kinds_of_link(stops, within, pair)
-  kinds_of_link(stops.reversed(), within, pair)
 }
 
 proof fn spoiling(walk: [Stop], change: Edit, conflict: Conflict) {
@@ -98,7 +92,6 @@ proof fn edit_is_judged(history: [Commit], index: Int, at: Int, conflict: Confli
   before = order_after(history[..index])
   changes = history[index].changes
   drafts.valid_up_to(history, index)
-  drafts.valid_up_to(history, index + 1)
   edits.earlier_edits_hold(before, changes, at)
   edits.one_more_edit(before, changes, at)
   edits.undoing_all(before, changes[..at])

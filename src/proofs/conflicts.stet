@@ -1,32 +1,6 @@
 // Lemmas about which neighbors an edit parts, and so where a conflict can come from.
 part of edits
 
-proof fn gap_is_found(walk: [Stop], pair: Gap, at: Int) {
-  require has_no_repeats(walk)
-  claim if is_gap_at(walk, pair, at) {
-    are_neighbors(walk, pair) and slot_after(walk, pair.before) == at
-  }
-}
-
-proof fn links_hold(walk: [Stop], stops: [Stop], gap: Gap, pair: Gap) {
-  require has_no_repeats(walk) and fills(walk, stops, gap)
-
-  spec start = slot_after(walk, gap.before)
-  spec at = slot_after(walk, pair.before)
-  claim is_link(stops, gap, pair)
-    == (are_neighbors(walk, pair) and start <= at <= start + stops.size)
-
-  prove every i in 0..stops.size + 1 {
-    walk.get(start + i - 1) == (stops.get(i - 1) else gap.before)
-      and walk.get(start + i) == (stops.get(i) else gap.after)
-  }
-
-  prove if are_neighbors(walk, pair) and start <= at <= start + stops.size {
-    pair.before == (stops.get(at - start - 1) else gap.before)
-      and pair.after == (stops.get(at - start) else gap.after)
-  }
-}
-
 pub proof fn neighbors_after_adding(walk: [Stop], stops: [Stop], gap: Gap, pair: Gap) {
   require has_no_repeats(walk) and are_new(stops, walk) and are_neighbors(walk, gap)
   require stops.size > 0
@@ -35,13 +9,6 @@ pub proof fn neighbors_after_adding(walk: [Stop], stops: [Stop], gap: Gap, pair:
   claim are_neighbors(longer, pair)
     == (is_link(stops, gap, pair) or (are_neighbors(walk, pair) and pair != gap))
   claim if is_link(stops, gap, pair) { not are_neighbors(walk, pair) }
-
-  adding(walk, stops, gap)
-  links_hold(longer, stops, gap, pair)
-  gap_is_found(longer, pair, slot_after(walk, pair.before))
-  gap_is_found(longer, pair, slot_after(walk, pair.before) + stops.size)
-  gap_is_found(walk, pair, slot_after(longer, pair.before))
-  gap_is_found(walk, pair, slot_after(longer, pair.before) - stops.size)
 }
 
 pub proof fn neighbors_after_removing(walk: [Stop], stops: [Stop], gap: Gap, pair: Gap) {
@@ -52,9 +19,6 @@ pub proof fn neighbors_after_removing(walk: [Stop], stops: [Stop], gap: Gap, pai
     == (pair == gap or (are_neighbors(walk, pair) and not is_link(stops, gap, pair)))
   claim if is_link(stops, gap, pair) { are_neighbors(walk, pair) }
   claim if pair == gap { not are_neighbors(walk, pair) }
-
-  removing(walk, stops, gap)
-  neighbors_after_adding(rest, stops, gap, pair)
 }
 
 // Putting the same stops into two walks makes no new difference between them.
@@ -69,16 +33,6 @@ proof fn arose_before_adding(
   require has_no_repeats(later) and are_new(stops, later) and are_neighbors(later, gap)
   require stops.size > 0 and conflict.arose(added(earlier, stops, gap), added(later, stops, gap))
   claim conflict.arose(earlier, later)
-
-  adding(earlier, stops, gap)
-  adding(later, stops, gap)
-  if conflict is :parted(pair, follower) {
-    found = Gap { before: pair.before, after: follower }
-    neighbors_after_adding(earlier, stops, gap, pair)
-    neighbors_after_adding(later, stops, gap, pair)
-    neighbors_after_adding(earlier, stops, gap, found)
-    neighbors_after_adding(later, stops, gap, found)
-  }
 }
 
 proof fn arose_before_removing(
@@ -94,14 +48,8 @@ proof fn arose_before_removing(
     and conflict.arose(removed(earlier, stops, gap), removed(later, stops, gap))
   claim conflict.arose(earlier, later)
 
-  removing(earlier, stops, gap)
-  removing(later, stops, gap)
   if conflict is :parted(pair, follower) {
-    found = Gap { before: pair.before, after: follower }
-    neighbors_after_removing(earlier, stops, gap, pair)
-    neighbors_after_removing(later, stops, gap, pair)
-    neighbors_after_removing(earlier, stops, gap, found)
-    neighbors_after_removing(later, stops, gap, found)
+    neighbors_after_removing(later, stops, gap, Gap { before: pair.before, after: follower })
   }
 }
 
@@ -124,11 +72,8 @@ proof fn arose_before_edit(earlier: [Stop], later: [Stop], change: Edit, conflic
         into,
         conflict,
       )
-      arose_before_removing(earlier, later, stretch, from, conflict)
     }
     :reverse(stretch, within) => {
-      removing(earlier, stretch, within)
-      removing(later, stretch, within)
       arose_before_adding(
         removed(earlier, stretch, within),
         removed(later, stretch, within),
@@ -136,7 +81,6 @@ proof fn arose_before_edit(earlier: [Stop], later: [Stop], change: Edit, conflic
         within,
         conflict,
       )
-      arose_before_removing(earlier, later, stretch, within, conflict)
     }
   }
 }
@@ -160,8 +104,6 @@ proof fn arose_around(earlier: [Stop], later: [Stop], stops: [Stop], gap: Gap, c
   require has_no_repeats(earlier) and fills(earlier, stops, gap)
   require conflict.is_about(stops, gap) and conflict.is_true_of(later)
   claim conflict.arose(earlier, later)
-
-  if conflict is :parted(pair, _) { links_hold(earlier, stops, gap, pair) }
 }
 
 proof fn arose_under_edit(earlier: [Stop], later: [Stop], change: Edit, conflict: Conflict) {
@@ -213,7 +155,6 @@ pub proof fn conflict_is_real(
   claim conflict.concerns(changes[done]) and conflict.arose(snapshot, latest)
 
   made = changes[..done]
-  earlier_edits_hold(snapshot, changes, done)
   one_more_edit(snapshot, changes, done)
   undoing_all(snapshot, made)
   undoing_all(latest, made)

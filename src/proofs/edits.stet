@@ -36,7 +36,7 @@ pub proof fn ends_of_stretch(walk: [Stop], stops: [Stop], gap: Gap) {
     and position(walk, stops[stops.size - 1]) == at + stops.size - 1
 }
 
-pub proof fn removing(walk: [Stop], stops: [Stop], gap: Gap) {
+proof fn removing(walk: [Stop], stops: [Stop], gap: Gap) {
   require has_no_repeats(walk) and fills(walk, stops, gap) and stops.size > 0
 
   spec at = slot_after(walk, gap.before)
