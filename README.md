@@ -60,24 +60,55 @@ neighbors.
 
 ## What's proved, and what's tested
 
-These are proved of the engine in memory, for every call that returns:
+These are proved, for every call that returns.
 
+**The route**
 - Every live stop appears exactly once in each snapshot. No edit loses a stop or brings one in, other
   than the one that it removes or inserts.
 - Relabeling changes no version's order and no open transaction.
+- A version never changes, and a session sees the version it began at with only its own edits.
+
+**Edits,** starting from a line as it was parsed
+- A request becomes the one edit that fits its words and the session's snapshot, with the neighbors
+  that the session could see. It's a mistake only if there's no such edit, or no open transaction.
+- Wherever that edit applies, it does what was asked: what's inserted or moved is at the PLACE that
+  was named, a reversed stretch has its ends swapped, and a removed stop is gone.
+- An insertion between two stops needs them side by side, and lands directly between them.
+
+**Transactions**
+- A session can begin whenever it has no transaction and the version exists. A commit or an abort
+  ends its transaction, even if the commit is refused. No line but a commit makes a version.
 - A transaction commits, whole, only if the neighbors that each of its edits names still hold. It's
   refused only if some don't, or a stop that it inserts is already there. Labels have no say in that.
-- An insertion between two stops needs them side by side, and lands directly between them.
-- A version never changes, and a session sees the version it began at with only its own edits.
+- A refusal holds the first edit that doesn't apply, and names a stop or two neighbors that this edit
+  relied on. What it says of them is true of the latest route, and wasn't of the session's snapshot.
+- The cause of a conflict is always found. It's the latest edit that brought the conflict about, and
+  was committed after the session's snapshot.
+
+**Saving,** as far as the calls to the write-ahead log, which is from Stet's library
+- A store's records replay and give the same history. If only the earlier ones are left, they replay
+  too, and give the earlier versions.
+- Each save hands the log all the unsaved records as one entry, which reads back as those records.
+- A run prints no reply until the log has accepted every version, and none after a save has failed.
+
+**Panics.** The engine's own code has no index out of range, overflow or other panic, short of
+running out of memory or filling a list or a map. That leaves out the libraries that it calls, and
+the modules script, wording, sessions, journal and main.
+
+These are checked at run time:
+
+- Each commit's neighbors are checked again whenever it's loaded, and a log that fails is refused.
+- Records are replayed only into a store that has nothing unsaved.
 
 The rest is only tested:
 
-- That a commit is saved whole or not at all, and survives once it's reported. The tests simulate
-  kills, power cuts and a failing disk, and kill the real program too. The files are a write-ahead log
-  from Stet's library. Each commit's neighbors are checked again whenever it's loaded.
-- Reading scripts, working out which neighbors a line relies on, printing, and finding the commit
-  behind a conflict. Interleaved sessions are compared with a slow model that has no labels.
-- That background relabeling relieves crowding, and that the engine doesn't panic.
+- That the log keeps an entry whole or not at all, and that loading gives back each one that it
+  accepted. The tests simulate kills, power cuts and a failing disk, and kill the real program amid
+  commits that hold every kind of edit.
+- Parsing a line, passing on its `begin`, `abort` or query, all the wording, and the exit codes.
+  Interleaved sessions are compared with a slow model that has no labels, down to the words of each
+  edit and each conflict. Some of those trials crowd the labels until they run out.
+- That background relabeling relieves crowding, and that replaying gives the same labels.
 
 ## Size
 
