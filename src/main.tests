@@ -1,7 +1,7 @@
 // These tests run the real main on a simulated machine.
 import server/scenarios {
-  CommandResult, check_all_or_nothing, check_concurrent, power_loss, read_file_bytes, run_command,
-  set_disk_fault, start_command, wait, write_file,
+  CommandResult, HostProcess, check_all_or_nothing, check_concurrent, power_loss, read_file_bytes,
+  run_command, set_disk_fault, start_command, wait, write_file,
 }
 
 const setup = "ann: begin\nann: insert a at end\nann: insert b at end\nann: commit\n"
@@ -138,5 +138,41 @@ test "a damaged log is refused, and not read as a shorter history" with scenario
 
     outcome = run_command(each("show hill", "run hill"))
     expect outcome.exit_code == 3 and outcome.stdout == "" and outcome.stderr.contains("damaged")
+  })
+}
+
+// Starts a run, and leaves it with version 2 written, and waiting for the disk to sync that.
+fn start_slow_commit() -> HostProcess {
+  writer = start_command("run hill")
+  wait(1s)
+  set_disk_fault(:slow(10s))
+  writer.type_text("bo: begin\nbo: remove a\nbo: commit\n")
+  wait(1s)
+  writer
+}
+
+fn kill_amid_commit() {
+  start_slow_commit().signal(:kill)
+  set_disk_fault(:ok)
+}
+
+test "a commit isn't shown while it's being saved, as the save may yet fail" with scenarios {
+  with_route(() => {
+    writer = start_slow_commit()
+    reader = start_command("show hill")
+    wait(1s)
+    set_disk_fault(:error)
+    expect writer.wait_for_exit(1m) == 3
+    expect reader.wait_for_exit(1m) == 0 and reader.stdout() == first_version
+  })
+}
+
+test "a killed run's last commit outlasts a power cut, once it has been shown" with scenarios {
+  with_route(() => {
+    kill_amid_commit()
+    shown = CommandResult { stdout: "version 2: 1 stop\n  1. b\n" }
+    expect run_command("show hill") == shown
+    power_loss()
+    expect run_command("show hill") == shown
   })
 }
