@@ -3,6 +3,7 @@ import server/scenarios {
   CommandResult, HostProcess, check_all_or_nothing, check_concurrent, power_loss, read_file_bytes,
   run_command, set_disk_fault, start_command, wait, write_file,
 }
+import sim { FaultKind }
 
 const setup = "ann: begin\nann: insert a at end\nann: insert b at end\nann: commit\n"
 const first_version = "version 1: 2 stops\n  1. a\n  2. b\n"
@@ -174,5 +175,25 @@ test "a killed run's last commit outlasts a power cut, once it has been shown" w
     expect run_command("show hill") == shown
     power_loss()
     expect run_command("show hill") == shown
+  })
+}
+
+// Kills and disk errors are tried apart. If a sync fails, and the run is killed before it can take
+// the entry back, no reader can tell that the entry will never reach the disk.
+test "whatever fails, what a command has printed stays in the history" with scenarios {
+  script = "bo: begin\nbo: remove a\nbo: commit\nbo: begin\nbo: remove b\nbo: commit\n"
+  with_route(() => {
+    // One reader comes at any point in the run, and the others after it.
+    printed = simulate(except: [each(FaultKind.error, :crash)], () => {
+      writer = start_command("run hill", piped_input: script)
+      beside = run_command("history hill")
+      _ = writer.wait_for_exit(1m)
+      [beside, run_command("history hill"), run("history")]
+    })
+
+    power_loss()
+    expect run("cy: begin; cy: insert z at end; cy: commit").exit_code == 0
+    history = run_command("history hill").stdout
+    for outcome in printed { expect history.starts_with(outcome.stdout) }
   })
 }
