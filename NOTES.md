@@ -31,8 +31,9 @@
 - Moving a stretch to where it is, or reversing one stop, is an edit that changes nothing.
 - Relabeling makes no version. New labels are saved with the next commit, or when the script reaches
   its end. If that fails there's a warning, and the exit code doesn't change.
-- A second `run` on a folder that's in use exits with 3. The other commands can read beside a run, and
-  may see a commit that it's still saving.
+- A second `run` on a folder that's in use exits with 3. The other commands can read beside a run.
+  They wait for a save that's under way, and a save waits while they read the log's files.
+- A reader syncs the log before it prints. If it can't, it warns, and prints all the same.
 - A `run` that creates a route says so on standard error, when it first saves something.
 - A damaged log is refused. But damage to its last entry, or a log that has lost its end, can't be
   told from a crash, and reads as the history up to there.

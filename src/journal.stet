@@ -2,18 +2,20 @@
 // the log is itself the data, and is never compacted.
 import bytes { Bytes }
 import error
+import io
 import server/wal
 import ./records { Record, can_replay, history_of }
 import ./store { Store }
 
 const log_name = "route"
+const no_route = "there is no route in that folder"
 
 // One entry of the log, which a crash leaves whole or not at all.
 data Batch { records: List<Record> }
 
 Batch is Bytes { is_saved = true }
 
-pub type Journal { log: wal.BlockingLog }
+pub type Journal { folder: Path, log: wal.BlockingLog }
 
 pub data Trouble { message: Text }
 
@@ -25,7 +27,7 @@ pub fn Journal.open(folder: Path, edit store: Store) -> Journal {
     fail trouble_opening(e)
   }
 
-  Journal { log }
+  Journal { folder, log }
 }
 
 // Returns once all that the store has done is on the disk.
@@ -44,17 +46,52 @@ pub fn Journal.save(edit self, edit store: Store) {
   records = store.take_unsaved()
   if records.is_empty() { return }
 
+  // The entry can be read as soon as it's written, but is taken back if its sync fails. So readers
+  // are kept out until that's settled.
+  _turn = io.lock("{@folder}/") catch e {
+    fail Trouble { message: "version {store.version()} wasn't saved: {e}" }
+  }
+
   @log.append(bytes.encode(Batch { records })) catch e {
     fate = if e.had_no_effect() { "wasn't saved" } else { "may or may not have been saved" }
     fail Trouble { message: "version {store.version()} {fate}: {e.operator_message()}" }
   }
 }
 
-// Loads a store without writing or locking anything.
+// Loads a store without changing the folder, which a run may be using.
 pub fn load(folder: Path) -> Store {
   var store = Store.new()
-  wal.read(folder, log_name, entry => replay(edit store, entry)) catch e { fail trouble_opening(e) }
+  for entry in take settled_entries(folder) {
+    if not replay(edit store, entry) { fail Trouble { message: "the journal is damaged" } }
+  }
+
   store
+}
+
+// Returns the log's entries, at a moment when no save is under way. Saves wait for this, which is
+// why it leaves the slower work of replaying to its caller.
+fn settled_entries(folder: Path) -> List<List<u8>> {
+  _turn = io.lock("{folder}/", shared: true) catch io.Error { reason: :missing, .. } {
+    fail Trouble { message: no_route }
+  }
+
+  var entries = List<List<u8>>()
+  wal.read(folder, log_name, entry => {
+    entries.push(entry)
+    true
+  }) catch e {
+    fail trouble_opening(e)
+  }
+
+  // A run that was killed may have left its last entry unsynced. If the disk can't sync, as when
+  // it's failing or is a read-only backup, the route can still be read.
+  for half in 0..2 {
+    io.sync("{folder}/{log_name}.{half}") catch e {
+      Log.line("walk: the latest version may not outlast a power cut: {e}")
+    }
+  }
+
+  entries
 }
 
 fn replay(edit store: Store, entry: [u8]) -> Bool {
@@ -75,7 +112,7 @@ fn replay(edit store: Store, entry: [u8]) -> Bool {
 
 fn trouble_opening(e: error.Error) -> Trouble {
   message: Text = match e.cause {
-    :missing => "there is no route in that folder"
+    :missing => no_route
     :busy => "another run is using that folder"
     else => e.operator_message()
   }

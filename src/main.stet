@@ -28,8 +28,8 @@ table Exit  | code: u8 {
 
 type BadLine { number: Int, message: Text }
 
-// Only the journal touches the folder, and records only count as saved by going through it.
-claim never uses files except [files.read, Journal.open, Journal.save]
+// Only the journal changes the folder, and records only count as saved by going through it.
+claim never uses files except [files.read, io.lock, io.sync, Journal.open, Journal.save]
 claim never uses Store.take_unsaved except [Journal.open, Journal.save, journal.load]
 
 fn main() -> u8 {

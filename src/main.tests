@@ -197,3 +197,12 @@ test "whatever fails, what a command has printed stays in the history" with scen
     for outcome in printed { expect history.starts_with(outcome.stdout) }
   })
 }
+
+test "a route can be read from a disk that can't sync, with a warning" with scenarios {
+  with_route(() => {
+    set_disk_fault(:error)
+    outcome = run_command("show hill")
+    expect outcome.exit_code == 0 and outcome.stdout == first_version
+    expect outcome.stderr.contains("may not outlast a power cut")
+  })
+}
