@@ -206,3 +206,10 @@ test "a route can be read from a disk that can't sync, with a warning" with scen
     expect outcome.stderr.contains("may not outlast a power cut")
   })
 }
+
+test "a reader isn't turned away while a run recovers from a kill" with scenarios {
+  with_route(() => {
+    kill_amid_commit()
+    check_concurrent("show hill", "run hill", reads: ["history hill"])
+  })
+}
