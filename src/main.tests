@@ -117,11 +117,11 @@ test "a full disk stops a commit, and only postpones relabeling" with scenarios 
   })
 }
 
-test "two commands at once act as if one ran after the other" with scenarios {
+test "two runs at once act as if one ran after the other" with scenarios {
   with_route(
     () => check_concurrent(
       "run hill",
-      each("run hill", "show hill"),
+      "run hill",
       reads: ["history hill"],
       busy: ["another run"],
       first_input: "bo: begin\nbo: insert x after a\nbo: commit\n",
@@ -211,5 +211,26 @@ test "a reader isn't turned away while a run recovers from a kill" with scenario
   with_route(() => {
     kill_amid_commit()
     check_concurrent("show hill", "run hill", reads: ["history hill"])
+  })
+}
+
+type LastRun = ended | killed | torn
+
+test "however the last run ended, a reader and a run never turn each other away" with scenarios {
+  script = "cy: begin\ncy: insert y at end\ncy: commit\n"
+  reader = each("show hill", "history hill", "labels hill")
+  (first, second) = each((reader, "run hill"), ("run hill", reader))
+  with_route(() => {
+    match each(LastRun.all) {
+      :ended => {}
+      :killed => kill_amid_commit()
+      :torn => {
+        kill_amid_commit()
+        log = read_file_bytes("hill/route.0") else panic("the run wrote its log")
+        write_file("hill/route.0", log[..log.find_last('o') else panic("it ends with bo's commit")])
+      }
+    }
+
+    check_concurrent(first, second, ["history hill"], first_input: script, second_input: script)
   })
 }
