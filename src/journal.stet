@@ -1,5 +1,6 @@
 // Keeps a store in a folder, as a write-ahead log of its records. Every version stays readable, so
 // the log is itself the data, and is never compacted.
+import backoff
 import bytes { Bytes }
 import error
 import io
@@ -75,11 +76,9 @@ fn settled_entries(folder: Path) -> List<List<u8>> {
     fail Trouble { message: no_route }
   }
 
-  var entries = List<List<u8>>()
-  wal.read(folder, log_name, entry => {
-    entries.push(entry)
-    true
-  }) catch e {
+  // A run that starts after a kill rewrites the log, and a read that overlaps that has to be
+  // redone.
+  entries = backoff.retry(() => read_entries(folder), e => e.cause is :busy) catch e {
     fail trouble_opening(e)
   }
 
@@ -90,6 +89,16 @@ fn settled_entries(folder: Path) -> List<List<u8>> {
       Log.line("walk: the latest version may not outlast a power cut: {e}")
     }
   }
+
+  entries
+}
+
+fn read_entries(folder: Path) -> List<List<u8>> {
+  var entries = List<List<u8>>()
+  wal.read(folder, log_name, entry => {
+    entries.push(entry)
+    true
+  })
 
   entries
 }
