@@ -129,3 +129,9 @@ test "each mistake is explained" {
   var store = store_of("a b c")
   expect run(edit store, "ann: begin; {slip.line}") fails e and e.message == slip.message
 }
+
+test "a move to between stops that are apart is told what the session's route has there" {
+  var store = store_of("a b c d")
+  expect run(edit store, "ann: begin; ann: move b between a and d") fails e
+    and e.message == `"a" is followed by "b", not "d"`
+}
