@@ -99,6 +99,11 @@ fn dispatch(edit store: Store, line: [u8]) -> Reply {
 fn act(edit store: Store, session: Text, action: Action) -> Reply {
   claim store.saved == (old store).saved and (old store).history.is_prefix_of(store.history)
 
+  // What a mistake says about the stops is true of the route that the session sees.
+  claim if fails Conflict(reason) {
+    (old store).open.get(session) is some(was) and reason.is_true_of(was.route.order())
+  }
+
   text: Text = match action {
     :begin(asked) => {
       version = asked else store.version()

@@ -105,6 +105,10 @@ pub fn Store.begin(edit self, session: Text, version: Size) {
 pub fn Store.stage(edit self, session: Text, change: Edit) {
   claim succeeds
     == ((old @open).get(session) is some(was) and edits.holds(was.route.order(), change))
+  claim if fails Conflict(reason) {
+    (old @open).get(session) is some(was) and reason.explains(was.route.order(), change)
+  }
+
   claim @open.has(session) == (old @open).has(session)
   claim if (old @open).get(session) is some(was) {
     @open.get(session) is some(now)
