@@ -23,8 +23,6 @@
 - Only the route at commit counts, so neighbors that were parted and came together again still hold.
 - A conflict ends that transaction and reports its first bad edit. The script goes on.
 - If a conflict was brought about more than once, the latest edit to do so is blamed.
-- Where a stretch is moved to is judged with the stretch taken out. So on the route a b c d,
-  `move b between a and d` is a mistake because "a" is followed by "c".
 - A mistake, such as naming a stop that isn't in the session's snapshot, stops the script. So does a
   commit that can't be saved. Earlier commits stay, and open transactions are dropped.
 - A transaction doesn't outlive its run, and one with no edits makes no version.

@@ -309,7 +309,7 @@ pub fn check_present(route: Route, stop: Stop?) {
   if stop is some(named) and not route.has(named) { fail Conflict.missing(named) }
 }
 
-fn check_neighbors(route: Route, gap: Gap) {
+pub fn check_neighbors(route: Route, gap: Gap) {
   claim succeeds == are_neighbors(route.order(), gap)
   claim if fails conflict {
     conflict.is_about([], gap) and conflict.is_true_of(route.order())

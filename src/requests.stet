@@ -2,7 +2,7 @@
 // the neighbors they could see when they asked.
 must only panic explicitly
 
-import ./edits { Edit, Gap, Stretch, are_neighbors, edited, fills, holds, removed }
+import ./edits { Conflict, Edit, Gap, Stretch, are_neighbors, edited, fills, holds, removed }
 import ./order { has_no_repeats, position }
 import ./route { Route, Stop }
 
@@ -45,6 +45,8 @@ pub spec fn runs(stretch: [Stop], first: Stop, last: Stop) -> Bool {
 // Fails with a BadRequest, or with a Conflict if a stop isn't on the route.
 pub fn plan(route: Route, request: Request) -> Edit {
   claim if succeeds { asks_for(request, result) }
+  claim if succeeds and result is :move(_, _, _) { holds(route.order(), result) }
+  claim if fails Conflict(reason) { reason.is_true_of(route.order()) }
 
   // A request that can be met isn't refused, and there's only one edit that it can mean.
   claim every change: Edit {
@@ -63,7 +65,11 @@ pub fn plan(route: Route, request: Request) -> Edit {
 
       into = gap_at(route, place)
       is_there_already = into.after == first or into.before == last
-      :move(stretch, from, if is_there_already { from } else { into })
+      if is_there_already or into == from { return :move(stretch, from, from) }
+
+      // Applying the edit would check this too, but would describe the route without the stretch.
+      edits.check_neighbors(route, into)
+      :move(stretch, from, into)
     }
     :reverse(first, last) => {
       within = gap_around(route, first, last)
