@@ -57,3 +57,7 @@ test "every word of a request is read as the stop that it was typed for" {
   expect parse("ann: reverse {stretch}") == by_ann(:reverse(words[0], words[1]))
   expect parse("ann: remove {typed[0]}") == by_ann(:remove(words[0]))
 }
+
+test "a name of nothing but a zero-width space is blank" {
+  expect parse("ann: insert \u{200b} at end") fails :bad_name
+}
