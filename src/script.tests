@@ -61,3 +61,36 @@ test "every word of a request is read as the stop that it was typed for" {
 test "a name of nothing but a zero-width space is blank" {
   expect parse("ann: insert \u{200b} at end") fails :bad_name
 }
+
+type Look = ink | space | nothing
+
+table Mark    | text: Str  | look: Look {
+  letter      | "a"        | :ink
+  heart       | "\u{2764}" | :ink
+  space       | " "        | :space
+  wide_space  | "\u{3000}" | :space
+  zero_width  | "\u{200b}" | :nothing
+  non_joiner  | "\u{200c}" | :nothing
+  soft_hyphen | "\u{ad}"   | :nothing
+  filler      | "\u{3164}" | :nothing
+  emoji_style | "\u{fe0f}" | :nothing
+  order_mark  | "\u{feff}" | :nothing
+}
+
+// Marks that don't show have their uses beside others, as in Persian or an emoji.
+test "a new name is accepted just when what shows of it begins and ends with ink" (
+  marks: List<Mark>,
+) {
+  name = marks.map(mark => mark.text).join("")
+  shown = marks.map(mark => mark.look).filter(look => look != :nothing)
+  (line, meaning) = each(
+    ("ann: insert '{name}' at end", by_ann(:insert(name, :end))),
+    ("'{name}': commit", :session(name, :commit)),
+  )
+
+  if shown.first() == :ink and shown.last() == :ink {
+    expect parse(line) == meaning
+  } else {
+    expect parse(line) fails :bad_name
+  }
+}
