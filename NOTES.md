@@ -19,7 +19,8 @@
 
 ## Other rules
 - A stop is its name, compared byte for byte. One that's removed and inserted again is the same stop.
-- A name can't be blank, have a space at either end or hold control characters.
+- A name can't be blank, have a space at either end or hold control characters. In a new name, marks
+  that don't show, such as a zero-width space, are passed over in judging the first two.
 - Only the route at commit counts, so neighbors that were parted and came together again still hold.
 - A conflict ends that transaction and reports its first bad edit. The script goes on.
 - If a conflict was brought about more than once, the latest edit to do so is blamed.

@@ -34,7 +34,7 @@ pub fn parse(bytes: [u8]) -> Line {
     ["relabel"] => :relabel
     [first, ..] => {
       name = first.strip_suffix(":") else fail SyntaxError.bad_line
-      :session(parse_name(name), parse_action(words[1..]))
+      :session(parse_new_name(name), parse_action(words[1..]))
     }
   }
 }
@@ -54,7 +54,7 @@ fn parse_action(words: [Text]) -> Action {
 // A word's position says whether it's a keyword, so a stop can be called "end" or "through".
 fn parse_request(words: [Text]) -> Request {
   match words {
-    ["insert", stop, ..] => :insert(parse_name(stop), parse_place(words[2..]))
+    ["insert", stop, ..] => :insert(parse_new_name(stop), parse_place(words[2..]))
     ["insert", ..] => fail SyntaxError.bad_insert
     ["move", first, "through", last, ..] =>
       :move(parse_name(first), parse_name(last), parse_place(words[4..]))
@@ -84,7 +84,18 @@ fn parse_version(word: Str) -> Size {
   Size.of(number) else fail SyntaxError.bad_version
 }
 
-// A route is printed with one name on each line, so a name has to be visible and stay on its line.
+// A new name has to be visible, and can't hide a space at either end behind marks that don't show.
+// Saved routes may hold names that aren't like that, and a script can still refer to those.
+fn parse_new_name(word: Str) -> Text {
+  shown = word.char_list().filter(char => not unicode.is_default_ignorable(char))
+  for end in [shown.first(), shown.last()] {
+    if end is not some(char) or char.is_space() { fail SyntaxError.bad_name }
+  }
+
+  parse_name(word)
+}
+
+// A route is printed with one name on each line, so a name has to stay on its line.
 fn parse_name(word: Str) -> Text {
   if word.is_empty() or word != unicode.trim(word) { fail SyntaxError.bad_name }
   if word.chars.any(char => char.is_unsafe_to_print()) { fail SyntaxError.bad_name }

@@ -94,3 +94,7 @@ test "a new name is accepted just when what shows of it begins and ends with ink
     expect parse(line) fails :bad_name
   }
 }
+
+test "a saved stop can be removed even if its name is invisible" {
+  expect parse("ann: remove \u{200b}") == by_ann(:remove("\u{200b}"))
+}
