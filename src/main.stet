@@ -32,6 +32,12 @@ type BadLine { number: Int, message: Text }
 claim never uses files except [files.read, io.lock, io.sync, Journal.open, Journal.save]
 claim never uses Store.take_unsaved except [Journal.open, Journal.save, journal.load]
 
+// Only a script's lines act on transactions, so the relabeling between them can't end one.
+claim never uses Store.begin except [sessions.run_line]
+claim never uses Store.stage except [sessions.run_line]
+claim never uses Store.commit except [sessions.run_line]
+claim never uses Store.abort except [sessions.run_line]
+
 fn main() -> u8 {
   options = cli.read<Options>("walk") catch e { return cli.report(e) }
   exit = perform(options.command) catch failure {

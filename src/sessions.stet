@@ -51,6 +51,30 @@ pub fn run_line(edit store: Store, line: [u8]) -> Reply {
     }
   }
 
+  // A line touches no transaction but its own session's, so a query or `relabel` touches none.
+  claim every other: Text {
+    (script.parse(line) returns :session(name, _) and name == other)
+      or identical(store.open.get(other), (old store).open.get(other))
+  }
+
+  // A session's line begins or ends its transaction just when it says so.
+  claim if script.parse(line) returns :session(name, action) {
+    match action {
+      :begin(asked) => {
+        version = asked else (old store).version()
+        succeeds == (not (old store).open.has(name) and version <= (old store).version())
+          and if succeeds {
+            store.open.get(name) is some(now) and now.base == version and now.changes.is_empty()
+          } else {
+            identical(store.open, (old store).open)
+          }
+      }
+      :request(_) => store.open.get(name)?.base == (old store).open.get(name)?.base
+      :show => identical(store.open, (old store).open)
+      :commit | :abort => succeeds == (old store).open.has(name) and not store.open.has(name)
+    }
+  }
+
   dispatch(edit store, line) catch failure {
     message: Text = match failure {
       SyntaxError(reason) => reason.message
