@@ -234,3 +234,18 @@ test "however the last run ended, a reader and a run never turn each other away"
     check_concurrent(first, second, ["history hill"], first_input: script, second_input: script)
   })
 }
+
+test "a commit is saved while readers keep coming" with scenarios {
+  with_route(() => {
+    writer = start_command("run hill")
+    wait(1s)
+    set_disk_fault(:slow(1s))
+    for second in 0..20 {
+      _ = start_command("show hill")
+      if second == 2 { writer.type_text("bo: begin\nbo: remove a\nbo: commit\n") }
+      wait(1s)
+    }
+
+    expect writer.stdout().contains("committed version 2")
+  })
+}
