@@ -249,3 +249,28 @@ test "a commit is saved while readers keep coming" with scenarios {
     expect writer.stdout().contains("committed version 2")
   })
 }
+
+test "however readers and commits crowd each other, each soon has its turn" with scenarios {
+  reader = each("show hill", "history hill", "labels hill")
+  readers_per_sync = each(1, 3)
+  script = "bo: begin\nbo: move a at end\nbo: commit\n".repeat(100)
+  with_route(() => {
+    set_disk_fault(:slow(1s))
+    writer = start_command("run hill", piped_input: script)
+
+    // In each round the run gets further, and all the readers of the round before are answered.
+    var earlier = List<HostProcess>()
+    for _ in 0..3 {
+      committed = writer.stdout().count("committed")
+      var readers = List<HostProcess>()
+      for _ in 0..8 * readers_per_sync {
+        readers.push(start_command(reader))
+        wait(1s / readers_per_sync)
+      }
+
+      expect writer.stdout().count("committed") > committed
+      expect earlier.all(process => process.exit_code() == 0)
+      earlier = readers
+    }
+  })
+}
