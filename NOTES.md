@@ -31,7 +31,7 @@
 - Relabeling makes no version. New labels are saved with the next commit, or when the script reaches
   its end. If that fails there's a warning, and the exit code doesn't change.
 - A second `run` on a folder that's in use exits with 3. The other commands can read beside a run.
-  They wait for a save that's under way, and a save waits while they read the log's files.
+  They wait for a save that's under way, and a save waits only for the readers that came before it.
 - A reader syncs the log before it prints. If it can't, it warns, and prints all the same.
 - A `run` that creates a route says so on standard error, when it first saves something.
 - A damaged log is refused. But damage to its last entry, or a log that has lost its end, can't be

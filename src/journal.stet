@@ -9,6 +9,7 @@ import ./records { Record, can_replay, history_of }
 import ./store { Store }
 
 const log_name = "route"
+const queue_name = "route.queue"
 const no_route = "there is no route in that folder"
 
 // One entry of the log, which a crash leaves whole or not at all.
@@ -49,7 +50,7 @@ pub fn Journal.save(edit self, edit store: Store) {
 
   // The entry can be read as soon as it's written, but is taken back if its sync fails. So readers
   // are kept out until that's settled.
-  _turn = io.lock("{@folder}/") catch e {
+  _turn = turn_to_save(@folder) catch e {
     fail Trouble { message: "version {store.version()} wasn't saved: {e}" }
   }
 
@@ -72,7 +73,7 @@ pub fn load(folder: Path) -> Store {
 // Returns the log's entries, at a moment when no save is under way. Saves wait for this, which is
 // why it leaves the slower work of replaying to its caller.
 fn settled_entries(folder: Path) -> List<List<u8>> {
-  _turn = io.lock("{folder}/", shared: true) catch io.Error { reason: :missing, .. } {
+  _turn = turn_to_read(folder) catch io.Error { reason: :missing, .. } {
     fail Trouble { message: no_route }
   }
 
@@ -91,6 +92,23 @@ fn settled_entries(folder: Path) -> List<List<u8>> {
   }
 
   entries
+}
+
+// A turn is a lock on the folder. Whoever is waiting for one holds a lock on the queue's file, so
+// that readers who come later can't get ahead of a save, nor saves ahead of a reader.
+fn turn_to_save(folder: Path) -> io.Lock {
+  _place = io.lock("{folder}/{queue_name}")
+  io.lock("{folder}/")
+}
+
+fn turn_to_read(folder: Path) -> io.Lock {
+  // A save creates the file, so if it's missing, there's none to wait behind.
+  queue: io.File? = io.open("{folder}/{queue_name}") catch io.Error { reason: :missing, .. } {
+    none
+  }
+
+  if queue is some(place) { place.lock(shared: true) }
+  io.lock("{folder}/", shared: true)
 }
 
 fn read_entries(folder: Path) -> List<List<u8>> {

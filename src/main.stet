@@ -29,7 +29,15 @@ table Exit  | code: u8 {
 type BadLine { number: Int, message: Text }
 
 // Only the journal changes the folder, and records only count as saved by going through it.
-claim never uses files except [files.read, io.lock, io.sync, Journal.open, Journal.save]
+claim never uses files except [
+  files.read,
+  io.lock,
+  io.File.lock,
+  io.sync,
+  Journal.open,
+  Journal.save,
+]
+
 claim never uses Store.take_unsaved except [Journal.open, Journal.save, journal.load]
 
 // Only a script's lines act on transactions, so the relabeling between them can't end one.
