@@ -274,3 +274,11 @@ test "however readers and commits crowd each other, each soon has its turn" with
     }
   })
 }
+
+test "a route that has lost its spare file isn't said to be absent" with scenarios {
+  with_route(() => {
+    write_file("copy/route.0", read_file_bytes("hill/route.0") else panic("the run wrote its log"))
+    expect run_command("show copy")
+      == CommandResult { exit_code: 3, stderr: "walk: the route's file route.1 is missing\n" }
+  })
+}
