@@ -282,3 +282,28 @@ test "a route that has lost its spare file isn't said to be absent" with scenari
       == CommandResult { exit_code: 3, stderr: "walk: the route's file route.1 is missing\n" }
   })
 }
+
+test "a reader says that there's no route only if none of its files is there" with scenarios {
+  reader = each("show", "history", "labels")
+  (has_first, has_second, has_queue) = (each(true, false), each(true, false), each(true, false))
+  with_route(() => {
+    write_file("copy/notes.txt", "")
+    for (name, is_kept) in [("0", has_first), ("1", has_second), ("queue", has_queue)] {
+      contents = read_file_bytes("hill/route.{name}") else panic("the run wrote its files")
+      if is_kept { write_file("copy/route.{name}", contents) }
+    }
+
+    outcome = run_command("{reader} copy")
+    complaint = match (has_first, has_second) {
+      (true, true) => {
+        expect outcome == run_command("{reader} hill")
+        return
+      }
+      (true, false) => "the route's file route.1 is missing"
+      (false, true) => "the route's file route.0 is missing"
+      (false, false) => "there is no route in that folder"
+    }
+
+    expect outcome == CommandResult { exit_code: 3, stderr: "walk: {complaint}\n" }
+  })
+}
