@@ -9,6 +9,7 @@ import ./records { Record, can_replay, history_of }
 import ./store { Store }
 
 const log_name = "route"
+const log_files: List<Text> = ["route.0", "route.1"]
 const queue_name = "route.queue"
 const no_route = "there is no route in that folder"
 
@@ -80,13 +81,13 @@ fn settled_entries(folder: Path) -> List<List<u8>> {
   // A run that starts after a kill rewrites the log, and a read that overlaps that has to be
   // redone.
   entries = backoff.retry(() => read_entries(folder), e => e.cause is :busy) catch e {
-    fail trouble_opening(e)
+    fail if e.cause is :missing { trouble_finding(folder) } else { trouble_opening(e) }
   }
 
   // A run that was killed may have left its last entry unsynced. If the disk can't sync, as when
   // it's failing or is a read-only backup, the route can still be read.
-  for half in 0..2 {
-    io.sync("{folder}/{log_name}.{half}") catch e {
+  for name in log_files {
+    io.sync("{folder}/{name}") catch e {
       Log.line("walk: the latest version may not outlast a power cut: {e}")
     }
   }
@@ -135,6 +136,14 @@ fn replay(edit store: Store, entry: [u8]) -> Bool {
   var batch = bytes.try_decode<Batch>(entry) else return false
   store.replay(take batch.records) catch _ { return false }
   true
+}
+
+// The log can't be read without both of its files, but the one that's left may hold the history.
+fn trouble_finding(folder: Path) -> Trouble {
+  match log_files.filter(name => not io.exists("{folder}/{name}")) {
+    [lost] => Trouble { message: "the route's file {lost} is missing" }
+    else => Trouble { message: no_route }
+  }
 }
 
 fn trouble_opening(e: error.Error) -> Trouble {
