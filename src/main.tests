@@ -307,3 +307,30 @@ test "a reader says that there's no route only if none of its files is there" wi
     expect outcome == CommandResult { exit_code: 3, stderr: "walk: {complaint}\n" }
   })
 }
+
+const hillside: [u8] = embed "../examples/hillside.walk"
+
+// This is also the sample that `stet test --thorough` damages.
+test "the example ends as the README says" with scenarios {
+  scenarios.run(main, autostart: false, () => {
+    outcome = run_command("run hill", input: hillside)
+    expect outcome.exit_code == 1
+    expect outcome.stdout.ends_with("""
+      bo: committed version 2
+      relabeled every stop
+      cy: committed version 3
+      ann: conflict, so nothing was committed
+        wanted to insert "red door" between "blue stairs" and "well"
+        but now "blue stairs" is followed by "chapel", not "well"
+        because of version 2 by bo: reverse "well" through "chapel" between "blue stairs" and the end
+      version 3: 6 stops
+        1. bakery
+        2. kiosk
+        3. blue stairs
+        4. chapel
+        5. fig tree
+        6. well
+
+      """)
+  })
+}

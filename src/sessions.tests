@@ -1,3 +1,5 @@
+import shlex
+
 fn run(edit store: Store, lines: Str) -> Text {
   var output = ""
   for line in lines.split(';') { output.add(run_line(edit store, line).text) }
@@ -134,4 +136,17 @@ test "a move to between stops that are apart is told what the session's route ha
   var store = store_of("a b c d")
   expect run(edit store, "ann: begin; ann: move b between a and d") fails e
     and e.message == `"a" is followed by "b", not "d"`
+}
+
+test "a name can be pasted from a reply into a script" (picks: List<u8>) {
+  marks = "a \"'\\$`#:é".char_list()
+  var name = "<"
+  for pick in picks { name.push_char(marks[Int(pick) % marks.size]) }
+  name.add(each(">", "\\", "\""))
+
+  var store = Store.new()
+  _ = run_line(edit store, "ann: begin")
+  reply = run_line(edit store, "ann: insert {shlex.quote(name)} at end").text
+  pasted = reply.trim_prefix("ann: will insert ").trim_suffix(" between the start and the end\n")
+  expect script.parse("ann: remove {pasted}") == :session("ann", :request(:remove(name)))
 }
