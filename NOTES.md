@@ -8,6 +8,17 @@
 - **Can a stop be removed?** The spec speaks of "live" stops but lists no removal. There is one.
 - **What does "in the background" mean?** Taken as between a script's lines, a stretch at a time and
   outside any transaction. There is no second thread, so a script always prints the same.
+- **Should a log that has lost its end be refused?** One that a bad copy cut short looks like a
+  crash, so it reads as the history up to there, and the lost version numbers are used again.
+  Readers don't warn, and a run warns only if the cut is inside an entry. Refusing it would take a
+  count of the versions in a second file, and a second sync for each commit.
+- **May a stuck reader hold up commits?** Taken as yes: one that's suspended while it reads the log
+  does so until it's resumed or ended. That's the price of never showing a version whose save then
+  fails. A save could instead give up after a time, which would stop its script.
+- **Are names that look alike one stop?** Taken as no, so "café" can be on the route twice if its
+  accent is encoded in two ways. A new name that looks like another could instead be refused.
+- **Should `#2` begin a comment?** Taken as yes, as in a shell. So `remove flat #2`, without quotes,
+  removes the stop "flat" if there is one. A comment could instead need a space after its `#`.
 
 ## Rules that must always hold
 1. Every live stop appears exactly once in each snapshot, even after a kill.
@@ -34,5 +45,8 @@
   They wait for a save that's under way, and a save waits only for the readers that came before it.
 - A reader syncs the log before it prints. If it can't, it warns, and prints all the same.
 - A `run` that creates a route says so on standard error, when it first saves something.
-- A damaged log is refused. But damage to its last entry, or a log that has lost its end, can't be
-  told from a crash, and reads as the history up to there.
+- If a sync fails and its entry can't be taken back, as when the run is killed just then, that
+  version can be shown and yet be lost in a power cut.
+- A damaged log is refused, unless the damage is at its end and looks like a crash.
+- If one of the log's two files is missing, a reader names it and exits with 3. A run makes it again
+  if it was the spare, and otherwise refuses the folder.

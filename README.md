@@ -66,7 +66,8 @@ These are proved, for every call that returns.
 - Every live stop appears exactly once in each snapshot. No edit loses a stop or brings one in, other
   than the one that it removes or inserts.
 - Relabeling changes no version's order and no open transaction.
-- A version never changes, and a session sees the version it began at with only its own edits.
+- A version never changes during a run. A session sees the version that it asked to begin at, with
+  only its own edits.
 
 **Edits,** starting from a line as it was parsed
 - A request becomes the one edit that fits its words and the session's snapshot, with the neighbors
@@ -74,10 +75,13 @@ These are proved, for every call that returns.
 - Wherever that edit applies, it does what was asked: what's inserted or moved is at the PLACE that
   was named, a reversed stretch has its ends swapped, and a removed stop is gone.
 - An insertion between two stops needs them side by side, and lands directly between them.
+- If a mistake says that a stop is missing, is already there or is followed by another, that's true
+  of the route that the session sees.
 
 **Transactions**
 - A session can begin whenever it has no transaction and the version exists. A commit or an abort
   ends its transaction, even if the commit is refused. No line but a commit makes a version.
+- Only a session's own lines can change or end its transaction.
 - A transaction commits, whole, only if the neighbors that each of its edits names still hold. It's
   refused only if some don't, or a stop that it inserts is already there. Labels have no say in that.
 - A refusal holds the first edit that doesn't apply, and names a stop or two neighbors that this edit
@@ -105,7 +109,9 @@ The rest is only tested:
 - That the log keeps an entry whole or not at all, and that loading gives back each one that it
   accepted. The tests simulate kills, power cuts and a failing disk, and kill the real program amid
   commits that hold every kind of edit.
-- Parsing a line, passing on its `begin`, `abort` or query, all the wording, and the exit codes.
+- That two runs can't write at once, that readers and commits each get a turn, and that a version
+  that a reader has shown stays in the history. NOTES.md has the exceptions.
+- Parsing a line, picking the version that `show` prints, all the wording, and the exit codes.
   Interleaved sessions are compared with a slow model that has no labels, down to the words of each
   edit and each conflict. Some of those trials crowd the labels until they run out.
 - That background relabeling relieves crowding, and that replaying gives the same labels.
@@ -115,3 +121,6 @@ The rest is only tested:
 Each command replays the whole history into memory, and each transaction that's open at the same time
 holds its own copy of the route. With 100,000 stops all put into one gap, which is the worst case for
 labels, `show` took 0.8 s and 52 MB. With a million it took 9 s and 480 MB.
+
+Showing an old version, or beginning at one, takes time for each edit since. So 4,000 commits that
+each began at version 1 took 7 s in all.
