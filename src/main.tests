@@ -334,3 +334,37 @@ test "the example ends as the README says" with scenarios {
       """)
   })
 }
+
+const hash_advice = "quote a name that holds #, or put a space after the # of a comment"
+
+fn refused_over_hash(line: Int, stdout: Str) -> CommandResult {
+  CommandResult { exit_code: 2, stdout, stderr: "walk: line {line}: {hash_advice}\n" }
+}
+
+test "a flat's number without quotes is a mistake, and not a comment" with scenarios {
+  scenarios.run(main, autostart: false, () => {
+    outcome = run("""
+      ann: begin; ann: insert flat at end; ann: insert "flat #2" at end; ann: insert well at end
+      ann: commit; ann: begin; ann: remove flat #2; ann: commit
+      """)
+    expect outcome.exit_code == 2 and outcome.stderr.ends_with("walk: line 7: {hash_advice}\n")
+    expect outcome.stdout.ends_with("ann: committed version 1\nann: began at version 1\n")
+
+    expect run("bo: begin; bo: insert kiosk at start; bo: insert gate after flat #2; bo: commit")
+      == refused_over_hash(
+        3,
+        "bo: began at version 1\nbo: will insert \"kiosk\" between the start and \"flat\"\n",
+      )
+    expect run("bo: begin; bo: insert #7 at end; bo: commit")
+      == refused_over_hash(2, "bo: began at version 1\n")
+    expect run("show; show #0")
+      == refused_over_hash(2, "version 1: 3 stops\n  1. flat\n  2. flat #2\n  3. well\n")
+
+    commented = run("""
+      ####;#cy: begin;  #2 isn't done;cy: begin #
+      cy: remove "flat #2" # it's #2 that went;cy: commit #\tdone;show
+      """)
+    expect commented.exit_code == 0
+    expect commented.stdout.ends_with("version 2: 2 stops\n  1. flat\n  2. well\n")
+  })
+}

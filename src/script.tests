@@ -98,3 +98,19 @@ test "a new name is accepted just when what shows of it begins and ends with ink
 test "a saved stop can be removed even if its name is invisible" {
   expect parse("ann: remove \u{200b}") == by_ann(:remove("\u{200b}"))
 }
+
+test "a # that's quoted, escaped or inside a word is part of the name" {
+  (typed, name) = each(
+    (`"#1"`, "#1"),
+    (`'#2'`, "#2"),
+    (`\#3`, "#3"),
+    (`flat#4`, "flat#4"),
+    (`flat\ #5`, "flat #5"),
+    (`"flat # 6"`, "flat # 6"),
+  )
+  expect parse("ann: insert {typed} at end") == by_ann(:insert(name, :end))
+}
+
+test "a flat's number after a # and a space is still a comment" {
+  expect parse("ann: remove flat # 2") == by_ann(:remove("flat"))
+}
