@@ -114,3 +114,37 @@ test "a # that's quoted, escaped or inside a word is part of the name" {
 test "a flat's number after a # and a space is still a comment" {
   expect parse("ann: remove flat # 2") == by_ann(:remove("flat"))
 }
+
+table Piece  | text: Str | is_space: Bool {
+  hash       | "#"       | false
+  digit      | "2"       | false
+  accent     | "é"       | false
+  apostrophe | "'"       | false
+  quote      | `"`       | false
+  backslash  | `\`       | false
+  space      | " "       | true
+  tab        | "\t"      | true
+  no_break   | "\u{a0}"  | true
+}
+
+test "what follows a step is dropped only after a # that stands alone" (rest: List<Piece>) {
+  step = each(
+    "show",
+    "ann: begin",
+    "ann: remove flat",
+    "ann: insert flat#4 after 'flat #2'",
+    `ann: move "the \" #1" before flat\ #5`,
+    `ann: reverse $'it\'s #1' through ""#2\\`,
+  )
+  line = "{step}{each(" ", "\t", "\r")}#{rest.map(piece => piece.text).join("")}"
+  if rest.is_empty() or rest[0].is_space {
+    expect parse(line) == parse(step)
+  } else {
+    expect parse(line) fails SyntaxError(_)
+  }
+}
+
+test "a line that begins with # is a comment, whatever follows" (pieces: List<Piece>) {
+  indent = pieces.filter(piece => piece.is_space).map(piece => piece.text).join("")
+  expect parse("{indent}#{pieces.map(piece => piece.text).join("")}") == :blank
+}
