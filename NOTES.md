@@ -17,8 +17,6 @@
   fails. A save could instead give up after a time, which would stop its script.
 - **Are names that look alike one stop?** Taken as no, so "café" can be on the route twice if its
   accent is encoded in two ways. A new name that looks like another could instead be refused.
-- **Should `#2` begin a comment?** Taken as yes, as in a shell. So `remove flat #2`, without quotes,
-  removes the stop "flat" if there is one. A comment could instead need a space after its `#`.
 
 ## Rules that must always hold
 1. Every live stop appears exactly once in each snapshot, even after a kill.
@@ -27,11 +25,14 @@
 4. A commit is refused only over a real conflict, and the refusal names the stops.
 5. A commit is saved whole or not at all, and one that was reported survives a kill or a power cut.
 6. A snapshot never changes, and nobody else sees an edit before it's committed.
+7. A word such as `#2` in a step is never silently dropped.
 
 ## Other rules
 - A stop is its name, compared byte for byte. One that's removed and inserted again is the same stop.
 - A name can't be blank, have a space at either end or hold control characters. In a new name, marks
   that don't show, such as a zero-width space, are passed over in judging the first two.
+- The white space before a comment line's `#`, or after any comment's, may be any of Unicode's, such
+  as a no-break space.
 - Only the route at commit counts, so neighbors that were parted and came together again still hold.
 - A conflict ends that transaction and reports its first bad edit. The script goes on.
 - If a conflict was brought about more than once, the latest edit to do so is blamed.

@@ -38,7 +38,7 @@ command or the script, and 3 for trouble with a file.
 
 ## Scripts
 
-Each line is one step. Words are quoted as in a shell, and `#` begins a comment.
+Each line is one step. Words are quoted as in a shell.
 
 | Line | What it does |
 |-|-|
@@ -53,6 +53,10 @@ Each line is one step. Words are quoted as in a shell, and `#` begins a comment.
 | `relabel` | Renumbers every stop now. Crowded stretches are relabeled without being asked |
 
 A PLACE is `after STOP`, `before STOP`, `between STOP and STOP`, `at start` or `at end`.
+
+A line that begins with `#`, after any white space, is a comment. Later in a line, a comment begins
+with a `#` that stands alone. A bare word such as `#2` is a mistake there, so write
+`remove "flat #2"`. That check can't help with `remove flat # 2`, which removes "flat".
 
 An edit relies on both neighbors at its PLACE, even if it names only one. It also relies on each pair
 of neighbors in and around what it moves, reverses or removes. The start and the end count as

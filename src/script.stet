@@ -1,4 +1,4 @@
-// Reads a line of a script. Words are quoted as in a shell, and # begins a comment.
+// Reads a line of a script. Words are quoted as in a shell.
 import shlex
 import unicode
 import ./requests { Place, Request }
@@ -10,6 +10,7 @@ pub type Query = show(version: Size?) | history | labels
 pub table SyntaxError | message: Str {
   not_utf8            | "the line isn't UTF-8"
   open_quote          | "a quote isn't closed"
+  bare_hash           | "quote a name that holds #, or put a space after the # of a comment"
   bad_line            | "expected show, history, labels, relabel, or a session's name and a colon"
   bad_action          | "expected begin, insert, move, reverse, remove, show, commit or abort"
   bad_begin           | "expected begin, or begin at VERSION"
@@ -24,7 +25,7 @@ pub table SyntaxError | message: Str {
 
 pub fn parse(bytes: [u8]) -> Line {
   text = bytes.utf8() else fail SyntaxError.not_utf8
-  words = shlex.split(text, skip_comments: true) else fail SyntaxError.open_quote
+  words = split_words(text)
   match words {
     [] => :blank
     ["show"] => :query(:show(none))
@@ -37,6 +38,33 @@ pub fn parse(bytes: [u8]) -> Line {
       :session(parse_new_name(name), parse_action(words[1..]))
     }
   }
+}
+
+// Returns the words before any comment. After a step, a comment's # has to stand alone, so that the
+// number in `remove flat #2` isn't dropped.
+fn split_words(line: Str) -> List<Text> {
+  if unicode.trim(line).starts_with("#") { return [] }
+  words = shlex.split(line, skip_comments: true) else fail SyntaxError.open_quote
+  if not line.has('#') { return words }
+
+  // shlex doesn't say where the comment began. If that was at a # that's joined to what follows,
+  // masking it turns the comment into more words. Masking any other # leaves their count alone.
+  masked = shlex.split(mask_joined_hashes(line), skip_comments: true)
+  if masked?.size != words.size { fail SyntaxError.bare_hash }
+
+  words
+}
+
+// Puts _ in place of each # that's followed by anything but white space.
+fn mask_joined_hashes(line: Str) -> Text {
+  chars = line.char_list()
+  var masked = ""
+  for at, char in chars {
+    is_joined = char == '#' and chars.get(at + 1) is some(next) and not next.is_space()
+    masked.push_char(if is_joined { '_' } else { char })
+  }
+
+  masked
 }
 
 fn parse_action(words: [Text]) -> Action {

@@ -140,7 +140,7 @@ test "what follows a step is dropped only after a # that stands alone" (rest: Li
   if rest.is_empty() or rest[0].is_space {
     expect parse(line) == parse(step)
   } else {
-    expect parse(line) fails SyntaxError(_)
+    expect parse(line) fails :bare_hash
   }
 }
 
