@@ -1,7 +1,7 @@
 // These tests run the real main on a simulated machine.
 import server/scenarios {
   CommandResult, HostProcess, check_all_or_nothing, check_concurrent, power_loss, read_file_bytes,
-  run_command, set_disk_fault, start_command, wait, write_file,
+  remove_file, run_command, set_disk_fault, start_command, wait, write_file,
 }
 import sim { FaultKind }
 
@@ -366,5 +366,55 @@ test "a flat's number without quotes is a mistake, and not a comment" with scena
       """)
     expect commented.exit_code == 0
     expect commented.stdout.ends_with("version 2: 2 stops\n  1. flat\n  2. well\n")
+  })
+}
+
+fn commit_by(author: Str) -> Text {
+  "{author}: begin\n{author}: insert {author}-door at end\n{author}: commit\n"
+}
+
+fn contents_of(path: Str) -> List<u8> { read_file_bytes(path) else panic("a run wrote that file") }
+
+fn cut(path: Str, size: Int) { write_file(path, contents_of(path)[..size]) }
+
+// An entry of the log ends with its author's name and a line break.
+fn end_of_commit(log: [u8], author: Str) -> Int? {
+  log.find_bytes("{author}\n").map(at => at + author.size + 1)
+}
+
+fn expect_refusal(outcome: CommandResult, reason: Str) {
+  expect outcome.exit_code == 3 and outcome.stdout == "" and outcome.stderr.contains(reason)
+}
+
+fn expect_refusals(folder: Str, reason: Str) {
+  for command in ["show _", "show _ 1", "history _", "labels _", "run _", "run _"] {
+    expect_refusal(run_command(command.replace("_", folder), input: commit_by("eve")), reason)
+  }
+}
+
+test "a copy that was cut short doesn't pass for the whole route" with scenarios {
+  scenarios.run(main, autostart: false, () => {
+    expect run(List.filled_by(200, at => commit_by("s{at + 1}")).join("")).exit_code == 0
+    cut("hill/route.0", 4096)
+    left = contents_of("hill/route.0")
+    kept = List.filled_by(200, at => end_of_commit(left, "s{at + 1}")).count(end => end is not none)
+    expect_refusals("hill", "versions {kept + 1} to 200 are missing")
+  })
+}
+
+test "a log that's cut where a version ends is refused until README.md's step" with scenarios {
+  with_route(() => {
+    expect run(commit_by("bo") + commit_by("cy")).exit_code == 0
+    second_version = run_command("show hill 2")
+    end = end_of_commit(contents_of("hill/route.0"), "bo") else panic("bo committed")
+    cut("hill/route.0", end)
+    expect_refusals("hill", "version 3 is missing")
+
+    remove_file("hill/route.tally")
+    expect run_command("show hill") == second_version
+    expect run(commit_by("di")).stdout.ends_with("di: committed version 3\n")
+
+    cut("hill/route.0", end)
+    expect_refusals("hill", "version 3 is missing")
   })
 }
