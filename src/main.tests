@@ -1,7 +1,7 @@
 // These tests run the real main on a simulated machine.
 import server/scenarios {
-  CommandResult, HostProcess, check_all_or_nothing, check_concurrent, power_loss, read_file_bytes,
-  remove_file, run_command, set_disk_fault, start_command, wait, write_file,
+  CommandResult, HostProcess, check_all_or_nothing, check_concurrent, main_host, power_loss,
+  read_file_bytes, remove_file, run_command, set_disk_fault, start_command, wait, write_file,
 }
 import sim { FaultKind }
 
@@ -194,7 +194,9 @@ test "whatever fails, what a command has printed stays in the history" with scen
     power_loss()
     expect run("cy: begin; cy: insert z at end; cy: commit").exit_code == 0
     history = run_command("history hill").stdout
-    for outcome in printed { expect history.starts_with(outcome.stdout) }
+    for outcome in printed {
+      expect history.starts_with(outcome.stdout) and not outcome.stderr.contains("missing")
+    }
   })
 }
 
@@ -382,14 +384,23 @@ fn end_of_commit(log: [u8], author: Str) -> Int? {
   log.find_bytes("{author}\n").map(at => at + author.size + 1)
 }
 
+fn cut_into_commit(author: Str) {
+  for path in ["hill/route.0", "hill/route.1"] {
+    if end_of_commit(contents_of(path), author) is some(end) { cut(path, end - 1) }
+  }
+}
+
 fn expect_refusal(outcome: CommandResult, reason: Str) {
   expect outcome.exit_code == 3 and outcome.stdout == "" and outcome.stderr.contains(reason)
 }
 
 fn expect_refusals(folder: Str, reason: Str) {
+  files = files_in(folder)
   for command in ["show _", "show _ 1", "history _", "labels _", "run _", "run _"] {
     expect_refusal(run_command(command.replace("_", folder), input: commit_by("eve")), reason)
   }
+
+  expect files_in(folder) == files
 }
 
 test "a copy that was cut short doesn't pass for the whole route" with scenarios {
@@ -414,7 +425,99 @@ test "a log that's cut where a version ends is refused until README.md's step" w
     expect run_command("show hill") == second_version
     expect run(commit_by("di")).stdout.ends_with("di: committed version 3\n")
 
-    cut("hill/route.0", end)
+    cut_into_commit("di")
     expect_refusals("hill", "version 3 is missing")
+  })
+}
+
+fn files_in(folder: Str) -> List<(Text, List<u8>)> {
+  paths = main_host().edit_disk(disk => disk.files.keys()).sorted()
+  paths.filter_map(path => (copy (try path.strip_prefix("{folder}/")), contents_of(path)))
+}
+
+// How a folder came by its second and third versions. Recovering moves the log to its other file.
+type Past = two_runs | recovered | relabeled
+
+fn add_two_versions(past: Past) {
+  if past is :recovered { kill_amid_commit() } else { expect run(commit_by("bo")).exit_code == 0 }
+  expect run(commit_by("cy")).exit_code == 0
+  if past is :relabeled { expect run("relabel").exit_code == 0 }
+}
+
+// Each size at which a file loses some of its data, and a few in the zeros that pad the log.
+fn shorter_sizes(contents: [u8]) -> List<Int> {
+  last = contents.find_last_where(byte => byte != 0) else return []
+  (List.filled_by(last + 3, size => size) + [contents.size - 1]).filter(
+    size => size < contents.size
+  )
+}
+
+// Checks a folder whose log was cut to `left`, against "hill", which has all three versions.
+fn expect_what_is_left(folder: Str, left: [u8], is_damaged: Bool) {
+  if is_damaged { return expect_refusals(folder, "the journal is damaged") }
+
+  kept = ["ann", "bo", "cy"].count(author => end_of_commit(left, author) is not none)
+  if kept < 3 {
+    lost = if kept == 2 { "version 3 is" } else { "versions {kept + 1} to 3 are" }
+    expect_refusals(folder, "{lost} missing")
+    remove_file("{folder}/route.tally")
+  }
+
+  expect_version(folder, kept)
+}
+
+fn expect_version(folder: Str, version: Int) {
+  expected = run_command("show hill {version}").stdout
+  for outcome in [run_command("show {folder}"), run_command("run {folder}", input: "show")] {
+    expect outcome.exit_code == 0 and outcome.stdout == expected
+  }
+}
+
+test "wherever a file is cut, each command has every version or refuses the folder" with scenarios {
+  set_time_limit(120s)
+  past = each(Past.all)
+  with_route(() => {
+    add_two_versions(past)
+    files = files_in("hill")
+
+    // The log itself notices a cut in its first line, or in what it copied as it recovered.
+    log_name = if past is :recovered { "route.1" } else { "route.0" }
+    log = contents_of("hill/{log_name}")
+    copied = if past is :recovered { end_of_commit(log, "bo") else panic("it's there") } else { 0 }
+    sealed = copied + log[copied + 1..].find_or_end('\n') + 2
+    expect files.has((log_name, log))
+
+    for (cut_name, whole) in files {
+      for size in shorter_sizes(whole) {
+        for (name, _) in files_in("copy") { remove_file("copy/{name}") }
+        for (name, contents) in files { write_file("copy/{name}", contents) }
+        cut("copy/{cut_name}", size)
+        if cut_name == log_name {
+          expect_what_is_left("copy", log[..size], is_damaged: size < sealed)
+        } else {
+          expect_version("copy", 3)
+        }
+      }
+    }
+  })
+}
+
+test "whatever fails, the route opens, and losing a reported version is noticed" with scenarios {
+  scenarios.run(main, autostart: false, () => {
+    expect run("").exit_code == 0
+    output = simulate(() => run(commit_by("bo") + commit_by("cy"))).stdout
+    later = if each(false, true) { run(commit_by("di")) } else { CommandResult {} }
+    expect later.exit_code == 0
+    power_loss()
+
+    history = run_command("history hill")
+    expect history.exit_code == 0
+    reported =
+      ["bo", "cy", "di"].filter(name => (output + later.stdout).contains("{name}: committed"))
+    expect reported.all(name => history.stdout.contains("by {name}"))
+
+    latest = reported.last() else return
+    cut_into_commit(latest)
+    expect_refusal(run_command("show hill"), "missing")
   })
 }
