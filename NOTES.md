@@ -8,10 +8,10 @@
 - **Can a stop be removed?** The spec speaks of "live" stops but lists no removal. There is one.
 - **What does "in the background" mean?** Taken as between a script's lines, a stretch at a time and
   outside any transaction. There is no second thread, so a script always prints the same.
-- **Should a log that has lost its end be refused?** One that a bad copy cut short looks like a
-  crash, so it reads as the history up to there, and the lost version numbers are used again.
-  Readers don't warn, and a run warns only if the cut is inside an entry. Refusing it would take a
-  count of the versions in a second file, and a second sync for each commit.
+- **Should a log that's refused as damaged be salvaged too?** Taken as no, since that would take a
+  reader of our own for the log library's private format. A run that recovers from a crash copies
+  the history so far, and a later cut inside that part counts as damage. The whole versions before
+  the cut stay in the file, but removing route.tally doesn't bring them back.
 - **May a stuck reader hold up commits?** Taken as yes: one that's suspended while it reads the log
   does so until it's resumed or ended. That's the price of never showing a version whose save then
   fails. A save could instead give up after a time, which would stop its script.
@@ -26,6 +26,10 @@
 5. A commit is saved whole or not at all, and one that was reported survives a kill or a power cut.
 6. A snapshot never changes, and nobody else sees an edit before it's committed.
 7. A word such as `#2` in a step is never silently dropped.
+8. With any one file of a protected folder cut short, each command either has every version that was
+   reported, or refuses the folder. A refusal destroys no whole version that's left.
+9. After a kill or a power cut, the route opens with no manual step, and has every commit that was
+   reported.
 
 ## Other rules
 - A stop is its name, compared byte for byte. One that's removed and inserted again is the same stop.
@@ -48,6 +52,12 @@
 - A `run` that creates a route says so on standard error, when it first saves something.
 - If a sync fails and its entry can't be taken back, as when the run is killed just then, that
   version can be shown and yet be lost in a power cut.
-- A damaged log is refused, unless the damage is at its end and looks like a crash.
+- A damaged log is refused, unless the damage is at its end, looks like a crash and takes no version
+  that route.tally counts.
+- A version that's saved but can't be counted isn't reported as committed. The run says so and exits
+  with 3. Like one whose run was killed just then, it stays, and is protected from the next commit.
+- Saving new labels also brings route.tally up to date, or creates it.
+- If both of the log's files are missing, every version that route.tally counts is said to be
+  missing. A run that's refused for that leaves an empty log behind.
 - If one of the log's two files is missing, a reader names it and exits with 3. A run makes it again
   if it was the spare, and otherwise refuses the folder.

@@ -62,6 +62,35 @@ An edit relies on both neighbors at its PLACE, even if it names only one. It als
 of neighbors in and around what it moves, reverses or removes. The start and the end count as
 neighbors.
 
+## Backups
+
+Copy the whole folder while no `run` is using it, and check that the copy has the same history:
+
+    cp -Rp hill backup && sync
+    walk history hill > expected && walk history backup | cmp - expected
+
+The history is in route.0 or route.1, and each commit is counted in route.tally before it's reported.
+If the history has been cut short of that count, every command leaves it alone, exits with 3 and says
+what's lost:
+
+    walk: the route's history was cut short: versions 83 to 200 are missing
+
+**If you have no better copy,** this one step lets you go on from what's left. The lost versions'
+numbers are then used again.
+
+    rm FOLDER/route.tally
+
+That doesn't help if the message is "the journal is damaged". A cut gives that if it falls in the
+log's first line, or among versions that a run has since copied as it recovered from a crash or a cut.
+
+These losses can't be noticed:
+
+- A complete older copy, which looks just like a route that had no more commits.
+- A cut log whose route.tally is missing, cut or older too. If route.tally can't be made out, as may
+  also happen in a power cut, commands warn and go on, and the next commit mends it.
+- A cut in a folder that was written before there was a route.tally. It's protected from its next
+  commit on.
+
 ## What's proved, and what's tested
 
 These are proved, for every call that returns.
@@ -98,10 +127,13 @@ These are proved, for every call that returns.
   too, and give the earlier versions.
 - Each save hands the log all the unsaved records as one entry, which reads back as those records.
 - A run prints no reply until the log has accepted every version, and none after a save has failed.
+- A save counts its version only after the log has accepted it, and succeeds only once the count has
+  been written and synced.
+- A folder never opens with fewer versions than the count that was read from it.
 
 **Panics.** The engine's own code has no index out of range, overflow or other panic, short of
 running out of memory or filling a list or a map. That leaves out the libraries that it calls, and
-the modules script, wording, sessions, journal and main.
+the modules script, wording, sessions, journal, tally and main.
 
 These are checked at run time:
 
@@ -113,6 +145,8 @@ The rest is only tested:
 - That the log keeps an entry whole or not at all, and that loading gives back each one that it
   accepted. The tests simulate kills, power cuts and a failing disk, and kill the real program amid
   commits that hold every kind of edit.
+- That the count reads back as it was written, that a cut log is left as it is, and that no crash or
+  reader is mistaken for a cut. The tests cut each of a folder's files at each byte of its data.
 - That two runs can't write at once, that readers and commits each get a turn, and that a version
   that a reader has shown stays in the history. NOTES.md has the exceptions.
 - Parsing a line, picking the version that `show` prints, all the wording, and the exit codes.

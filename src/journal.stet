@@ -7,6 +7,7 @@ import io
 import server/wal
 import ./records { Record, can_replay, history_of }
 import ./store { Store }
+import ./tally { Tally }
 
 const log_name = "route"
 const log_files: List<Text> = ["route.0", "route.1"]
@@ -22,14 +23,29 @@ pub type Journal { folder: Path, log: wal.BlockingLog }
 
 pub data Trouble { message: Text }
 
+// What a folder held at one moment.
+data Contents { entries: List<List<u8>>, counted_versions: Size }
+
+spec fn has_every_counted_version(store: Store) -> Bool {
+  last tally.read returned counted and counted <= store.version()
+}
+
 // Loads a folder into an empty store, creating the folder if need be, and locks out other writers.
 pub fn Journal.open(folder: Path, edit store: Store) -> Journal {
   claim if (old store).unsaved.is_empty() { store.unsaved.is_empty() }
+  claim if succeeds { has_every_counted_version(store) }
+
+  // Opening takes a cut for a crash and rewrites the log, so look first, and leave a cut one alone.
+  counted_versions = tally.read(folder)
+  if counted_versions > 0 and peek_at_versions(folder) is some(found) {
+    check_none_lost(found, counted_versions)
+  }
 
   log = wal.open_blocking(folder, log_name, entry => replay(edit store, entry)) catch e {
     fail trouble_opening(e)
   }
 
+  check_none_lost(store.version(), counted_versions)
   Journal { folder, log }
 }
 
@@ -44,6 +60,12 @@ pub fn Journal.save(edit self, edit store: Store) {
     batch.records.is_empty() or wal.BlockingLog.append returned _
   }
 
+  // The tally never gets ahead of the log, so a crash can't make it look as if versions were lost.
+  claim before Tally.set(_, versions) {
+    wal.BlockingLog.append returned _ and versions == (old store).version()
+  }
+
+  claim if succeeds { batch.records.is_empty() or Tally.set returned _ }
   claim store.unsaved.is_empty() and store.history == (old store).history
 
   records = store.take_unsaved()
@@ -51,7 +73,7 @@ pub fn Journal.save(edit self, edit store: Store) {
 
   // The entry can be read as soon as it's written, but is taken back if its sync fails. So readers
   // are kept out until that's settled.
-  _turn = turn_to_save(@folder) catch e {
+  (_turn, count) = (turn_to_save(@folder), Tally.open(@folder)) catch e {
     fail Trouble { message: "version {store.version()} wasn't saved: {e}" }
   }
 
@@ -59,29 +81,66 @@ pub fn Journal.save(edit self, edit store: Store) {
     fate = if e.had_no_effect() { "wasn't saved" } else { "may or may not have been saved" }
     fail Trouble { message: "version {store.version()} {fate}: {e.operator_message()}" }
   }
+
+  count.set(store.version()) catch e {
+    fail Trouble { message: "version {store.version()} was saved, but couldn't be counted: {e}" }
+  }
 }
 
 // Loads a store without changing the folder, which a run may be using.
 pub fn load(folder: Path) -> Store {
+  claim if succeeds { has_every_counted_version(result) }
+
+  Contents { entries, counted_versions } = settled_contents(folder)
   var store = Store.new()
-  for entry in take settled_entries(folder) {
+  for entry in take entries {
     if not replay(edit store, entry) { fail Trouble { message: "the journal is damaged" } }
   }
 
+  check_none_lost(store.version(), counted_versions)
   store
 }
 
-// Returns the log's entries, at a moment when no save is under way. Saves wait for this, which is
-// why it leaves the slower work of replaying to its caller.
-fn settled_entries(folder: Path) -> List<List<u8>> {
+// Counts the log's versions without replaying them. Returns none if it can't be read as it is,
+// which opening it will either mend or explain.
+fn peek_at_versions(folder: Path) -> Int? {
+  var versions = 0
+  wal.read(folder, log_name, entry => {
+    batch = bytes.try_decode<Batch>(entry) else return false
+    versions += batch.records.count(record => record is :commit(_))
+    true
+  }) catch _ {
+    return none
+  }
+
+  versions
+}
+
+fn check_none_lost(found: Int, counted: Size) {
+  claim succeeds == (found >= counted)
+
+  if found < counted { fail versions_lost(found + 1, counted) }
+}
+
+fn versions_lost(first: Int, last: Int) -> Trouble {
+  lost = if first == last { "version {last} is" } else { "versions {first} to {last} are" }
+  Trouble { message: "the route's history was cut short: {lost} missing" }
+}
+
+// Reads the folder at a moment when no save is under way. Saves wait for this, which is why it
+// leaves the slower work of replaying to its caller.
+fn settled_contents(folder: Path) -> Contents {
   _turn = turn_to_read(folder) catch io.Error { reason: :missing, .. } {
     fail Trouble { message: no_route }
   }
 
+  counted_versions = tally.read(folder)
+
   // A run that starts after a kill rewrites the log, and a read that overlaps that has to be
   // redone.
   entries = backoff.retry(() => read_entries(folder), e => e.cause is :busy) catch e {
-    fail if e.cause is :missing { trouble_finding(folder) } else { trouble_opening(e) }
+    if e.cause is :missing { fail trouble_finding(folder, counted_versions) }
+    fail trouble_opening(e)
   }
 
   // A run that was killed may have left its last entry unsynced. If the disk can't sync, as when
@@ -92,7 +151,7 @@ fn settled_entries(folder: Path) -> List<List<u8>> {
     }
   }
 
-  entries
+  Contents { entries, counted_versions }
 }
 
 // A turn is a lock on the folder. Whoever is waiting for one holds a lock on the queue's file, so
@@ -139,9 +198,10 @@ fn replay(edit store: Store, entry: [u8]) -> Bool {
 }
 
 // The log can't be read without both of its files, but the one that's left may hold the history.
-fn trouble_finding(folder: Path) -> Trouble {
+fn trouble_finding(folder: Path, counted_versions: Size) -> Trouble {
   match log_files.filter(name => not io.exists("{folder}/{name}")) {
     [lost] => Trouble { message: "the route's file {lost} is missing" }
+    _ if counted_versions > 0 => versions_lost(1, counted_versions)
     else => Trouble { message: no_route }
   }
 }

@@ -75,7 +75,13 @@ test "crowded labels are spread out between lines, and last to the next run" wit
 test "whatever fails, a commit is saved whole or not at all" with scenarios {
   // Beginning at version 1 makes the script harmless to run twice.
   script = "bo: begin at 1\nbo: insert x after a\nbo: move a at end\nbo: commit\n"
-  with_route(() => check_all_or_nothing("run hill", input: script, reads: ["history hill"]))
+
+  // The tally needn't count a version that was never reported.
+  with_route(
+    () => check_all_or_nothing("run hill", input: script, reads: ["history hill"], ignored_files: [
+      "hill/route.tally",
+    ])
+  )
 }
 
 test "whatever fails amid commits and relabeling, reported versions survive" with scenarios {
@@ -519,5 +525,59 @@ test "whatever fails, the route opens, and losing a reported version is noticed"
     latest = reported.last() else return
     cut_into_commit(latest)
     expect_refusal(run_command("show hill"), "missing")
+  })
+}
+
+test "a folder with no tally, or a garbled one, is protected from its next commit" with scenarios {
+  is_garbled = each(false, true)
+  with_route(() => {
+    remove_file("hill/route.tally")
+    if is_garbled { write_file("hill/route.tally", "9".repeat(100)) }
+    for outcome in [run_command("show hill"), run("show")] {
+      expect outcome.exit_code == 0 and outcome.stdout == first_version
+      expect if is_garbled {
+        outcome.stderr.contains("tally is damaged")
+      } else {
+        outcome.stderr == ""
+      }
+    }
+
+    end = end_of_commit(contents_of("hill/route.0"), "ann") else panic("ann committed")
+    expect run(commit_by("bo")).exit_code == 0
+    cut("hill/route.0", end)
+    expect_refusals("hill", "version 2 is missing")
+  })
+}
+
+test "a reader isn't turned away while a commit creates the tally" with scenarios {
+  (first, second) = each(("show hill", "run hill"), ("run hill", "show hill"))
+  script = commit_by("bo")
+  with_route(() => {
+    remove_file("hill/route.tally")
+    check_concurrent(first, second, ["history hill"], first_input: script, second_input: script)
+  })
+}
+
+test "a tally that has lost its whole log isn't taken for a new route" with scenarios {
+  with_route(() => {
+    for path in ["hill/route.0", "hill/route.1"] { remove_file(path) }
+    for command in ["show hill", "run hill", "run hill", "show hill"] {
+      expect_refusal(run_command(command, input: commit_by("bo")), "version 1 is missing")
+    }
+  })
+}
+
+test "a version that's saved but can't be counted isn't reported as committed" with scenarios {
+  with_route(() => {
+    process = start_command("run hill")
+    wait(1s)
+    set_disk_fault(:error_after(1))
+    process.type_text(commit_by("bo"))
+    expect process.wait_for_exit(1m) == 3 and not process.stdout().contains("committed")
+    expect process.stderr().contains("walk: version 2 was saved, but couldn't be counted: ")
+
+    set_disk_fault(:ok)
+    power_loss()
+    expect run_command("show hill").stdout.starts_with("version 2:")
   })
 }
