@@ -581,3 +581,27 @@ test "a version that's saved but can't be counted isn't reported as committed" w
     expect run_command("show hill").stdout.starts_with("version 2:")
   })
 }
+
+fn replace_with_copy(folder: Str) {
+  for (name, contents) in files_in(folder) {
+    remove_file("{folder}/{name}")
+    write_file("{folder}/{name}", contents)
+  }
+}
+
+// Returns the last line of a run that can't save version 2, after what `spoil` has done.
+fn complaint_after(spoil: fn()) -> Text {
+  process = start_command("run hill")
+  wait(1s)
+  spoil()
+  process.type_text(commit_by("bo"))
+  expect process.wait_for_exit(1m) == 3 and not process.stdout().contains("committed")
+  process.stderr().lines().last() else panic("it gave no message")
+}
+
+test "a save into a folder that was replaced says just once that it's in doubt" with scenarios {
+  with_route(() => {
+    expect complaint_after(() => replace_with_copy("hill"))
+      == "walk: version 2 may or may not have been saved"
+  })
+}
