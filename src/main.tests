@@ -605,3 +605,19 @@ test "a save into a folder that was replaced says just once that it's in doubt" 
       == "walk: version 2 may or may not have been saved"
   })
 }
+
+test "whatever fails, a save tells its fate once, and then only a reason" with scenarios {
+  fates = ["wasn't saved", "may or may not have been saved", "was saved, but couldn't be counted"]
+  with_route(() => {
+    outcome = simulate(() => run(commit_by("bo")))
+    complaint = outcome.stderr.cut_text("walk: version 2 ").1 else return
+    (fate, reason) = complaint.trim().cut_text(": ")
+    expect fates.has(fate)
+    match reason {
+      some(why) => {
+        expect not why.is_blank() and not fates.any(told => why.contains(told))
+      }
+      none => { expect fate == "may or may not have been saved" }
+    }
+  })
+}
