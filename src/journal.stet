@@ -79,7 +79,10 @@ pub fn Journal.save(edit self, edit store: Store) {
 
   @log.append(bytes.encode(Batch { records })) catch e {
     fate = if e.had_no_effect() { "wasn't saved" } else { "may or may not have been saved" }
-    fail Trouble { message: "version {store.version()} {fate}: {e.operator_message()}" }
+
+    // If the log knows of no cause, its message only repeats the fate.
+    reason = if e.cause is :unknown { "" } else { ": {e.operator_message()}" }
+    fail Trouble { message: "version {store.version()} {fate}{reason}" }
   }
 
   count.set(store.version()) catch e {
