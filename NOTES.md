@@ -1,22 +1,10 @@
 # Notes
 
 ## Open questions about the spec
-- **Are two stops still "next to each other" once their alley is reversed?** Taken as no. Neighbors
-  have a direction, since "just after the blue stairs" is then on the other side of the stairs.
-- **Does a move or a reversal rely on the neighbors inside its stretch?** Taken as yes, as well as
-  those at its ends. Otherwise it could carry off stops that its author never saw.
-- **Can a stop be removed?** The spec speaks of "live" stops but lists no removal. There is one.
-- **What does "in the background" mean?** Taken as between a script's lines, a stretch at a time and
-  outside any transaction. There is no second thread, so a script always prints the same.
 - **Should a log that's refused as damaged be salvaged too?** Taken as no, since that would take a
   reader of our own for the log library's private format. A run that recovers from a crash copies
   the history so far, and a later cut inside that part counts as damage. The whole versions before
   the cut stay in the file, but removing route.tally doesn't bring them back.
-- **May a stuck reader hold up commits?** Taken as yes: one that's suspended while it reads the log
-  does so until it's resumed or ended. That's the price of never showing a version whose save then
-  fails. A save could instead give up after a time, which would stop its script.
-- **Are names that look alike one stop?** Taken as no, so "café" can be on the route twice if its
-  accent is encoded in two ways. A new name that looks like another could instead be refused.
 
 ## Rules that must always hold
 1. Every live stop appears exactly once in each snapshot, even after a kill.
@@ -32,7 +20,12 @@
    reported.
 
 ## Other rules
-- A stop is its name, compared byte for byte. One that's removed and inserted again is the same stop.
+- Neighbors have a direction, so two stops aren't "next to each other" once their alley is reversed.
+- A move or a reversal relies on the neighbors inside its stretch, as well as those at its ends.
+- A stop can be removed. One that's removed and inserted again is the same stop.
+- A stop is its name, compared byte for byte, even if two names look alike.
+- "In the background" means between a script's lines, a stretch at a time and outside any
+  transaction. There is no second thread, so a script always prints the same.
 - A name can't be blank, have a space at either end or hold control characters. In a new name, marks
   that don't show, such as a zero-width space, are passed over in judging the first two.
 - The white space before a comment line's `#`, or after any comment's, may be any of Unicode's, such
@@ -48,6 +41,7 @@
   its end. If that fails there's a warning, and the exit code doesn't change.
 - A second `run` on a folder that's in use exits with 3. The other commands can read beside a run.
   They wait for a save that's under way, and a save waits only for the readers that came before it.
+- A reader that's suspended while it reads the log holds up commits until it's resumed or ended.
 - A reader syncs the log before it prints. If it can't, it warns, and prints all the same.
 - A `run` that creates a route says so on standard error, when it first saves something.
 - If a sync fails and its entry can't be taken back, as when the run is killed just then, that

@@ -36,6 +36,9 @@ In that script, three carriers edit the route at once. Its output ends like this
 The exit code is 1 if edits were lost to a conflict or never committed, 2 for a mistake in the
 command or the script, and 3 for trouble with a file.
 
+`show`, `history` and `labels` can read beside a run. If one is suspended while it reads, as by
+Ctrl-Z, it holds up commits until it's resumed or ended.
+
 ## Scripts
 
 Each line is one step. Words are quoted as in a shell.
@@ -57,6 +60,9 @@ A PLACE is `after STOP`, `before STOP`, `between STOP and STOP`, `at start` or `
 A line that begins with `#`, after any white space, is a comment. Later in a line, a comment begins
 with a `#` that stands alone. A bare word such as `#2` is a mistake there, so write
 `remove "flat #2"`. That check can't help with `remove flat # 2`, which removes "flat".
+
+Names are compared byte for byte, even if they look alike. So "café" can be on the route twice, if
+its accent is encoded in two ways.
 
 An edit relies on both neighbors at its PLACE, even if it names only one. It also relies on each pair
 of neighbors in and around what it moves, reverses or removes. The start and the end count as
