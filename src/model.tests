@@ -229,6 +229,30 @@ fn Trial.commit(edit self, name: Text, session: Session) -> Text {
   "committed version {version}\n"
 }
 
+fn Trial.update(edit self, name: Text, edit session: Session) {
+  version = @versions.size - 1
+  wanted = session.changes.take()
+  session.walk = @versions[version]
+  var reasons = List<Text>()
+  for change in wanted {
+    session.walk = rewired(session.walk, change) catch obstacle {
+      reasons.push("  wanted to {change.words}\n  but now {obstacle.finding}\n")
+      continue
+    }
+
+    session.changes.push(change)
+  }
+
+  counts = "kept {edits(session.changes.size)}, dropped {edits(reasons.size)}"
+  reply = sessions.run_line(edit @store, "{name}: update")
+  expect reply.text == "{name}: updated to version {version}: {counts}\n{reasons.join("")}"
+  expect reply.lost_work == (reasons.size > 0)
+}
+
+fn edits(count: Int) -> Text {
+  if count == 1 { "1 edit" } else { "{count} edits" }
+}
+
 // Sends the line for a session's latest edit.
 fn Trial.ask(edit self, name: Text, session: Session, request: Text) {
   change = session.changes[session.changes.size - 1]
@@ -304,11 +328,15 @@ fn Trial.take_turn(edit self, name: Text) {
   }
 
   expect @shown("{name}: show") == session.walk
-  match @dice.below(12) {
+  match @dice.below(14) {
     0 => { _ = @say("{name}: abort") }
     1..=4 => @finish(name, session)
     5 if @is_crowded => {
       @squeeze(name, edit session)
+      @open[name] = session
+    }
+    6 | 7 => {
+      @update(name, edit session)
       @open[name] = session
     }
     else => {

@@ -70,6 +70,7 @@ pub fn run_line(edit store: Store, line: [u8]) -> Reply {
           }
       }
       :request(_) => store.open.get(name)?.base == (old store).open.get(name)?.base
+      :update => succeeds == (old store).open.has(name) and succeeds == store.open.has(name)
       :show => identical(store.open, (old store).open)
       :commit | :abort => succeeds == (old store).open.has(name) and not store.open.has(name)
     }
@@ -144,6 +145,7 @@ fn act(edit store: Store, session: Text, action: Action) -> Reply {
       heading = "version {draft.base} with {draft.changes.size.with_noun("edit")}"
       wording.walk(heading, draft.route.stops())
     }
+    :update => return update(edit store, session)
     :abort => {
       store.abort(session)
       "aborted\n"
@@ -163,6 +165,12 @@ fn act(edit store: Store, session: Text, action: Action) -> Reply {
   Reply { text }
 }
 
+fn update(edit store: Store, session: Text) -> Reply {
+  dropped = store.update(session)
+  text = wording.update(store.draft(session), dropped)
+  Reply { text, lost_work: not dropped.is_empty() }
+}
+
 fn explain(store: Store, refusal: Refusal) -> Text {
   proved require any base in 0..store.history.size + 1 {
     blame.arose_since(store.history, base, refusal.conflict)
@@ -171,8 +179,7 @@ fn explain(store: Store, refusal: Refusal) -> Text {
   cause = blame.find_cause(store.history, refusal.conflict)
 
   var text = "conflict, so nothing was committed\n"
-  text.add("  wanted to {wording.describe(refusal.change)}\n")
-  text.add("  but now {wording.conflict(refusal.conflict)}\n")
+  text.add(wording.refused(refusal))
   text.add("  because of version {cause.version} by {cause.author}: ")
   text.add("{wording.describe(cause.change)}\n")
   text

@@ -114,6 +114,32 @@ test "only a transaction with edits counts as unfinished" {
   expect unfinished(store) == Reply {}
 }
 
+test "an update keeps the edits that hold, and reports the others in order" {
+  var store = store_of("a b c d")
+  _ = run(edit store, "ann: begin; ann: insert x after a; ann: remove d; ann: insert y after x")
+  _ = run(edit store, "bo: begin; bo: insert z after a; bo: commit")
+  reply = run_line(edit store, "ann: update")
+  expect reply.lost_work and reply.text == """
+    ann: updated to version 2: kept 1 edit, dropped 2 edits
+      wanted to insert "x" between "a" and "b"
+      but now "a" is followed by "z", not "b"
+      wanted to insert "y" between "x" and "b"
+      but now "x" isn't on the route
+
+    """
+  expect run_line(edit store, "ann: update")
+    == Reply { text: "ann: updated to version 2: kept 1 edit, dropped 0 edits\n" }
+  expect run(edit store, "ann: commit; show")
+    == "ann: committed version 3\nversion 3: 4 stops\n  1. a\n  2. z\n  3. b\n  4. c\n"
+}
+
+test "a dropped edit is explained by the route with the edits that were kept before it" {
+  var store = store_of("a b c")
+  _ = run(edit store, "ann: begin; ann: insert x after a; ann: move c after a")
+  _ = run(edit store, "ann: insert y after a; bo: begin; bo: insert z at end; bo: commit")
+  expect run(edit store, "ann: update").ends_with("but now \"a\" is followed by \"x\", not \"c\"\n")
+}
+
 table Slip | line: Str                       | message: Str {
   syntax   | "ann: remove"                   | "expected remove STOP"
   missing  | "ann: remove z"                 | `"z" isn't on the route`
@@ -123,6 +149,7 @@ table Slip | line: Str                       | message: Str {
   backward | "ann: reverse c through a"      | `"a" comes before "c", so name the stretch the other way around`
   reopened | "ann: begin"                    | "this session has already begun a transaction"
   unopened | "bo: commit"                    | "this session has to begin a transaction first"
+  update   | "bo: update"                    | "this session has to begin a transaction first"
   future   | "show 2"                        | "there is no version 2: the latest is 1"
 }
 

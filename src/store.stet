@@ -42,7 +42,7 @@ pub type Misuse = already_open | not_open | no_such_version(asked: Size, latest:
 
 pub type Outcome = committed(version: Size) | unchanged | refused(Refusal)
 
-// The first of a transaction's edits that doesn't apply to the latest route.
+// One of a transaction's edits that doesn't apply to the latest route.
 pub data Refusal { change: Edit, conflict: Conflict }
 
 // True if this names the first of the edits that doesn't hold in the latest walk, and something
@@ -120,6 +120,28 @@ pub fn Store.stage(edit self, session: Text, change: Edit) {
 
   edit draft = @open.get(session) else fail Misuse.not_open
   draft.apply(change)
+}
+
+// Moves a session's transaction onto the latest version, and returns the edits that it had to drop.
+pub fn Store.update(edit self, session: Text) -> List<Refusal> {
+  edit draft = @open.get(session) else fail Misuse.not_open
+  keep_what_holds(edit draft, @history)
+}
+
+// Like `rebase`, but goes on past an edit that doesn't apply.
+fn keep_what_holds(edit draft: Draft, history: [Commit]) -> List<Refusal> {
+  proved require is_valid(history) and draft.follows(history)
+
+  if draft.base == history.size { return [] }
+
+  changes = draft.changes
+  draft.reset(history, history.size)
+  var dropped = List<Refusal>()
+  for change in changes {
+    draft.apply(change) catch conflict { dropped.push(Refusal { change, conflict }) }
+  }
+
+  dropped
 }
 
 pub fn Store.abort(edit self, session: Text) {

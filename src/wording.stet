@@ -1,9 +1,9 @@
 // Puts routes, edits and conflicts into words.
-import ./drafts { Commit }
+import ./drafts { Commit, Draft }
 import ./edits { Conflict, Edit, Gap, Stretch }
 import ./requests { BadRequest }
 import ./route { Route, Stop }
-import ./store { Misuse }
+import ./store { Misuse, Refusal }
 
 pub fn walk(heading: Str, stops: [Stop]) -> Text {
   var text = "{heading}: {stops.size.with_noun("stop")}\n"
@@ -23,6 +23,15 @@ pub fn history(commits: [Commit]) -> Text {
   }
 
   text
+}
+
+pub fn update(draft: Draft, dropped: [Refusal]) -> Text {
+  counts = "kept {draft.changes.size.with_noun("edit")}, dropped {dropped.size.with_noun("edit")}"
+  "updated to version {draft.base}: {counts}\n{dropped.map(refused).join("")}"
+}
+
+pub fn refused(refusal: Refusal) -> Text {
+  "  wanted to {describe(refusal.change)}\n  but now {conflict(refusal.conflict)}\n"
 }
 
 pub fn describe(change: Edit) -> Text {
