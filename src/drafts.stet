@@ -8,6 +8,9 @@ import ./route { Route, Stop }
 // A history is a list of these. Version 0 is the empty route, and version n follows n commits.
 pub data Commit { author: Text, changes: List<Edit> }
 
+// A transaction that's put aside: its snapshot's version, and its edits.
+pub data Parked { base: Size, changes: List<Edit> }
+
 // The walking order that a history leads to.
 pub spec fn order_after(history: [Commit]) -> [Stop] {
   last = history.last() else return []

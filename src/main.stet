@@ -43,6 +43,9 @@ claim never uses Store.take_unsaved except [Journal.open, Journal.save, journal.
 // Only a script's lines act on transactions, so the relabeling between them can't end one.
 claim never uses Store.begin except [sessions.run_line]
 claim never uses Store.stage except [sessions.run_line]
+claim never uses Store.park except [sessions.run_line]
+claim never uses Store.resume except [sessions.run_line]
+claim never uses Store.update except [sessions.run_line]
 claim never uses Store.commit except [sessions.run_line]
 claim never uses Store.abort except [sessions.run_line]
 
@@ -52,6 +55,7 @@ fn main() -> u8 {
     return match failure {
       BadLine(line) => report(:mistake, "line {line.number}: {line.message}")
       store.Misuse(reason) => report(:mistake, wording.misuse(reason))
+      store.DamagedWork(_) => report(:trouble, "the journal is damaged")
       io.Error(e) => report(:trouble, "{e}")
       journal.Trouble(trouble) => report(:trouble, trouble.message)
     }
@@ -82,14 +86,15 @@ fn run_script(folder: Path, take input: io.Reader) -> Exit {
     invariant store.has_saved_all_versions()
 
     number += 1
-    saved_version = store.version()
-    reply = sessions.run_line(edit store, line) catch mistake {
+    saved_counts = store.counts()
+    reply = sessions.run_line(edit store, line) catch sessions.Mistake(mistake) {
       fail BadLine { number, message: mistake.message }
     }
 
-    // A commit has to be saved before it's reported. New labels wait to be saved with one, so that
-    // relabeling has no write of its own that could fail while transactions are open.
-    if store.version() > saved_version { log.save(edit store) }
+    // A commit or a change to parked work has to be saved before it's reported. New labels wait to
+    // be saved with one, so that relabeling has no write of its own that could fail while
+    // transactions are open.
+    if store.counts() != saved_counts { log.save(edit store) }
     print_reply(store, reply)
     lost_work = lost_work or reply.lost_work
     _ = store.relabel_next()

@@ -621,3 +621,17 @@ test "whatever fails, a save tells its fate once, and then only a reason" with s
     }
   })
 }
+
+test "parked work, and its end, last to the next run, even after a mistake" with scenarios {
+  with_route(() => {
+    expect run("bo: begin; bo: remove a; bo: park; bo: resume; bo: remove b; oops").exit_code == 2
+    expect run("bo: resume; bo: show") == CommandResult {
+      stdout: "bo: resumed 1 edit at version 1\nbo: version 1 with 1 edit: 1 stop\n  1. b\n",
+    }
+
+    expect run("bo: resume; bo: abort; oops").exit_code == 2
+    expect run("bo: resume")
+      == CommandResult { exit_code: 2, stderr: "walk: line 1: this session has nothing parked\n" }
+    expect run_command("show hill").stdout == first_version
+  })
+}

@@ -1,11 +1,20 @@
 // What a store saves, and what replaying that comes to.
-import ./drafts { Commit, order_after }
+import ./drafts { Commit, Parked, order_after }
 import ./edits { all_hold }
 import ./order { position }
 import ./route { Stop }
 
-// Replaying a store's records in order rebuilds it, apart from its open transactions.
-pub type Record = commit(Commit) | relabel_around(Stop) | relabel_all
+// Replaying a store's records in order rebuilds it, apart from its open transactions. A commit also
+// ends its author's parked work, so that nothing can come between the two.
+pub type Record =
+  | commit(Commit)
+  | relabel_around(Stop)
+  | relabel_all
+  | park(session: Text, work: Parked)
+  | unpark(session: Text)
+
+// How many of the records there are that mustn't be lost. A parking is a park or an unpark.
+pub data Counts { versions: Size = 0, parkings: Size = 0 }
 
 // The history that records lead to, starting from an empty store.
 pub spec fn history_of(records: [Record]) -> [Commit] {
@@ -18,7 +27,7 @@ pub spec fn applies(walk: [Stop], record: Record) -> Bool {
   match record {
     :commit(commit) => all_hold(walk, commit.changes)
     :relabel_around(stop) => position(walk, stop) >= 0
-    :relabel_all => true
+    :relabel_all | :park(_, _) | :unpark(_) => true
   }
 }
 

@@ -4,15 +4,24 @@ import unicode
 import ./requests { Place, Request }
 
 pub type Line = blank | session(name: Text, Action) | query(Query) | relabel
-pub type Action = begin(version: Size?) | request(Request) | show | update | commit | abort
 pub type Query = show(version: Size?) | history | labels
+
+pub type Action =
+  | begin(version: Size?)
+  | request(Request)
+  | show
+  | park
+  | resume
+  | update
+  | commit
+  | abort
 
 pub table SyntaxError | message: Str {
   not_utf8            | "the line isn't UTF-8"
   open_quote          | "a quote isn't closed"
   bare_hash           | "quote a name that holds #, or put a space after the # of a comment"
   bad_line            | "expected show, history, labels, relabel, or a session's name and a colon"
-  bad_action          | "expected begin, insert, move, reverse, remove, show, update, commit or abort"
+  bad_action          | "expected begin, insert, move, reverse, remove, show, park, resume, update, commit or abort"
   bad_begin           | "expected begin, or begin at VERSION"
   bad_version         | "a version is a whole number, from 0"
   bad_insert          | "expected insert STOP PLACE"
@@ -73,6 +82,8 @@ fn parse_action(words: [Text]) -> Action {
     ["begin", "at", version] => :begin(parse_version(version))
     ["begin", ..] => fail SyntaxError.bad_begin
     ["show"] => :show
+    ["park"] => :park
+    ["resume"] => :resume
     ["update"] => :update
     ["commit"] => :commit
     ["abort"] => :abort

@@ -1,10 +1,10 @@
 // Carries out a script's lines on a store, and returns what to print. It touches no files.
 import ./blame
-import ./drafts { Commit }
+import ./drafts { Commit, Parked }
 import ./edits { Conflict, Edit, all_hold, holds }
 import ./requests { BadRequest, asks_for }
 import ./script { Action, Query, SyntaxError }
-import ./store { Misuse, Refusal, Store }
+import ./store { DamagedWork, Misuse, Refusal, Store }
 import ./wording
 
 // `lost_work` means that edits were dropped without the script asking for that.
@@ -62,7 +62,10 @@ pub fn run_line(edit store: Store, line: [u8]) -> Reply {
     match action {
       :begin(asked) => {
         version = asked else (old store).version()
-        succeeds == (not (old store).open.has(name) and version <= (old store).version())
+        succeeds
+            == (not (old store).open.has(name)
+              and not (old store).parked.has(name)
+              and version <= (old store).version())
           and if succeeds {
             store.open.get(name) is some(now) and now.base == version and now.changes.is_empty()
           } else {
@@ -72,7 +75,9 @@ pub fn run_line(edit store: Store, line: [u8]) -> Reply {
       :request(_) => store.open.get(name)?.base == (old store).open.get(name)?.base
       :update => succeeds == (old store).open.has(name) and succeeds == store.open.has(name)
       :show => identical(store.open, (old store).open)
-      :commit | :abort => succeeds == (old store).open.has(name) and not store.open.has(name)
+      :resume => if succeeds { not (old store).open.has(name) and store.open.has(name) }
+      :commit | :abort | :park =>
+        succeeds == (old store).open.has(name) and not store.open.has(name)
     }
   }
 
@@ -82,6 +87,7 @@ pub fn run_line(edit store: Store, line: [u8]) -> Reply {
       BadRequest(reason) => wording.bad_request(reason)
       Conflict(reason) => wording.conflict(reason)
       Misuse(reason) => wording.misuse(reason)
+      DamagedWork(damage) => fail damage
     }
 
     fail Mistake { message }
@@ -99,11 +105,24 @@ pub fn answer(store: Store, query: Query) -> Text {
   }
 }
 
-// Reports the sessions that have edits left uncommitted at the end of a script.
+// Reports the sessions that have edits neither committed nor parked at the end of a script.
 pub fn unfinished(store: Store) -> Reply {
-  names = store.open.filter_map((name, draft) => if draft.changes.is_empty() { none } else { name })
-  lines = names.sorted().map(name => "{name}: aborted, as the script ended without a commit\n")
-  Reply { text: lines.join(""), lost_work: not lines.is_empty() }
+  var text = ""
+  for name in store.open.keys().sorted() {
+    if fate_at_end(store.open[name].changes, store.parked.get(name)) is some(fate) {
+      text.add("{name}: {fate}, as the script ended without a commit\n")
+    }
+  }
+
+  Reply { lost_work: not text.is_empty(), text }
+}
+
+// Returns none if the transaction has nothing to lose.
+fn fate_at_end(changes: [Edit], parked: read Parked?) -> Text? {
+  match parked {
+    some(work) => if changes == work.changes { none } else { "left as last parked" }
+    none => if changes.is_empty() { none } else { "aborted" }
+  }
 }
 
 fn dispatch(edit store: Store, line: [u8]) -> Reply {
@@ -144,6 +163,14 @@ fn act(edit store: Store, session: Text, action: Action) -> Reply {
       draft = store.draft(session)
       heading = "version {draft.base} with {draft.changes.size.with_noun("edit")}"
       wording.walk(heading, draft.route.stops())
+    }
+    :park => {
+      store.park(session)
+      "parked {wording.work(store.parked[session])}\n"
+    }
+    :resume => {
+      store.resume(session)
+      "resumed {wording.work(store.parked[session])}\n"
     }
     :update => return update(edit store, session)
     :abort => {

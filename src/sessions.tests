@@ -140,28 +140,70 @@ test "a dropped edit is explained by the route with the edits that were kept bef
   expect run(edit store, "ann: update").ends_with("but now \"a\" is followed by \"x\", not \"c\"\n")
 }
 
-table Slip | line: Str                       | message: Str {
-  syntax   | "ann: remove"                   | "expected remove STOP"
-  missing  | "ann: remove z"                 | `"z" isn't on the route`
-  twice    | "ann: insert a at end"          | `"a" is already on the route`
-  apart    | "ann: insert x between a and c" | `"a" is followed by "b", not "c"`
-  inside   | "ann: move a through b after b" | `"b" is in the stretch that's being moved`
-  backward | "ann: reverse c through a"      | `"a" comes before "c", so name the stretch the other way around`
-  reopened | "ann: begin"                    | "this session has already begun a transaction"
-  unopened | "bo: commit"                    | "this session has to begin a transaction first"
-  update   | "bo: update"                    | "this session has to begin a transaction first"
-  future   | "show 2"                        | "there is no version 2: the latest is 1"
+test "parked work ends only when it's aborted, is committed or has nothing to commit" {
+  (lines, stays) = each(
+    ("ann: abort", false),
+    ("ann: commit", false),
+    ("bo: remove a; bo: commit; ann: update; ann: commit", false),
+    ("bo: remove a; bo: commit; ann: commit", true),
+    ("bo: remove a; bo: commit; ann: update", true),
+    ("ann: remove b; bo: park; bo: resume; bo: abort; relabel", true),
+  )
+  var store = store_of("a b")
+  _ = run(edit store, "ann: begin; ann: remove a; ann: park")
+  work = store.parked["ann"]
+  _ = run(edit store, "ann: resume; bo: begin; {lines}")
+  expect if stays { store.parked["ann"] == work } else { store.parked.is_empty() }
+}
+
+test "a resumed transaction is unfinished just when its edits differ from the parked ones" {
+  (lines, differs) = each(
+    ("", false),
+    ("ann: remove b", true),
+    ("bo: insert x at end; bo: commit; ann: update", false),
+    ("bo: remove a; bo: commit; ann: update", true),
+    ("bo: remove a; bo: commit; ann: update; ann: remove b", true),
+  )
+  var store = store_of("a b")
+  _ = run(edit store, "ann: begin; ann: remove a; ann: park; ann: resume; bo: begin; {lines}")
+  text = if differs {
+    "ann: left as last parked, as the script ended without a commit\n"
+  } else {
+    ""
+  }
+
+  expect unfinished(store) == Reply { text, lost_work: differs }
+}
+
+table Slip | line: Str                            | message: Str {
+  syntax   | "ann: remove"                        | "expected remove STOP"
+  missing  | "ann: remove z"                      | `"z" isn't on the route`
+  twice    | "ann: insert a at end"               | `"a" is already on the route`
+  apart    | "ann: insert x between a and c"      | `"a" is followed by "b", not "c"`
+  inside   | "ann: move a through b after b"      | `"b" is in the stretch that's being moved`
+  backward | "ann: reverse c through a"           | `"a" comes before "c", so name the stretch the other way around`
+  reopened | "ann: begin"                         | "this session has already begun a transaction"
+  unopened | "bo: commit"                         | "this session has to begin a transaction first"
+  update   | "bo: update"                         | "this session has to begin a transaction first"
+  park     | "bo: park"                           | "this session has to begin a transaction first"
+  reparked | "ann: park; ann: park"               | "this session has to begin a transaction first"
+  closed   | "ann: park; ann: abort"              | "this session has to begin a transaction first"
+  resume   | "ann: resume"                        | "this session has already begun a transaction"
+  resumed  | "ann: park; ann: resume; ann: begin" | "this session has already begun a transaction"
+  parked   | "ann: park; ann: begin at 9"         | "this session has parked work, so it has to resume"
+  unparked | "bo: resume"                         | "this session has nothing parked"
+  future   | "show 2"                             | "there is no version 2: the latest is 1"
 }
 
 test "each mistake is explained" {
   slip = each(Slip.all)
   var store = store_of("a b c")
-  expect run(edit store, "ann: begin; {slip.line}") fails e and e.message == slip.message
+  expect run(edit store, "ann: begin; {slip.line}") fails Mistake(e) and e.message == slip.message
 }
 
 test "a move to between stops that are apart is told what the session's route has there" {
   var store = store_of("a b c d")
-  expect run(edit store, "ann: begin; ann: move b between a and d") fails e
+  expect run(edit store, "ann: begin; ann: move b between a and d") fails Mistake(e)
     and e.message == `"a" is followed by "b", not "d"`
 }
 

@@ -1,16 +1,21 @@
-// The engine: the latest route, the commits that led to it, and each session's open transaction.
+// The engine: the latest route, the commits that led to it, and each session's open transaction
+// and parked work.
 must only panic explicitly
 
-import ./drafts { Commit, Draft, is_valid, order_after }
+import ./drafts { Commit, Draft, Parked, is_valid, order_after }
 import ./edits { Conflict, Edit, all_edited, all_hold }
 import ./order { has_no_repeats }
-import ./records { Record, applies, can_replay, history_of }
+import ./records { Counts, Record, applies, can_replay, history_of }
 import ./route { Route, Stop }
 
 pub type Store {
   pub readonly head: Route,
   pub readonly history: List<Commit> = [],
   pub readonly open: Map<Text, Draft> = Map(),
+
+  // Each session's work as it was last parked, which stays here while it's resumed.
+  pub readonly parked: Map<Text, Parked> = Map(),
+  parkings: Size = 0,
 
   // Stops that a commit left crowded, and that the background relabeling hasn't looked at yet.
   crowded: Deque<Stop> = Deque(),
@@ -38,7 +43,15 @@ pub type Store {
   // A version never changes once it's made.
   claim every method { (old @history).is_prefix_of(@history) }
 
-pub type Misuse = already_open | not_open | no_such_version(asked: Size, latest: Size)
+pub type Misuse =
+  | already_open
+  | not_open
+  | has_parked_work
+  | nothing_parked
+  | no_such_version(asked: Size, latest: Size)
+
+// Parked work that doesn't apply to its own snapshot, which only a damaged log can hold.
+pub type DamagedWork {}
 
 pub type Outcome = committed(version: Size) | unchanged | refused(Refusal)
 
@@ -65,6 +78,8 @@ pub fn Store.new() -> Store { Store { head: Route.new() } }
 
 pub fn Store.version(self) -> Size { @history.size }
 
+pub fn Store.counts(self) -> Counts { Counts { versions: @version(), parkings: @parkings } }
+
 // True if replaying just the saved records would give every version.
 pub spec fn Store.has_saved_all_versions(self) -> Bool { history_of(@saved) == @history }
 
@@ -85,7 +100,8 @@ pub fn Store.draft(self, session: Text) -> read Draft {
 }
 
 pub fn Store.begin(edit self, session: Text, version: Size) {
-  claim succeeds == (not (old @open).has(session) and version <= @history.size)
+  claim succeeds
+    == (not (old @open).has(session) and not @parked.has(session) and version <= @history.size)
   claim if fails { identical(@open, old @open) }
   claim if succeeds {
     @open.get(session) is some(begun) and begun.base == version and begun.changes.is_empty()
@@ -94,11 +110,48 @@ pub fn Store.begin(edit self, session: Text, version: Size) {
   claim @history == old @history and spares_other_sessions(old self, self, session)
 
   if @open.has(session) { fail Misuse.already_open }
+  if @parked.has(session) { fail Misuse.has_parked_work }
   @check_version(version)
+
+  draft = @draft_at(version)
+  @open[session] = draft
+}
+
+// Closes a session's transaction, and keeps it in place of what the session had parked.
+pub fn Store.park(edit self, session: Text) {
+  draft = @open.swap_remove(session) else fail Misuse.not_open
+  work = Parked { base: draft.base, changes: draft.changes }
+  @spare.push(draft)
+  @perform(:park(session, work)) catch _ { never }
+}
+
+// Parked edits are checked here and not as they're loaded, so only their own session pays for
+// going back to their snapshot.
+pub fn Store.resume(edit self, session: Text) {
+  if @open.has(session) { fail Misuse.already_open }
+  work = @parked.get(session) else fail Misuse.nothing_parked
+  if work.base > @version() { fail DamagedWork {} }
+
+  var draft = @draft_at(work.base)
+  for change in work.changes {
+    draft.apply(change) catch _ { fail DamagedWork {} }
+  }
+
+  @open[session] = draft
+}
+
+fn Store.draft_at(edit self, version: Size) -> Draft {
+  proved require version <= @history.size
 
   var draft = @spare.pop() else Draft.new(@version(), @head)
   draft.reset(@history, version)
-  @open[session] = draft
+  draft
+}
+
+fn Store.end_parked(edit self, session: Text) {
+  if @parked.has(session) {
+    @perform(:unpark(session)) catch _ { never }
+  }
 }
 
 // Edits a session's own snapshot. Fails with a Conflict if the edit doesn't even apply to that.
@@ -150,6 +203,7 @@ pub fn Store.abort(edit self, session: Text) {
 
   draft = @open.swap_remove(session) else fail Misuse.not_open
   @spare.push(draft)
+  @end_parked(session)
 }
 
 // Ends a session's transaction, and commits it if each of its edits applies to the latest route.
@@ -175,7 +229,10 @@ pub fn Store.commit(edit self, session: Text) -> Outcome {
   @spare.push(draft)
 
   if refusal is some(reason) { return :refused(reason) }
-  if commit.changes.is_empty() { return :unchanged }
+  if commit.changes.is_empty() {
+    @end_parked(session)
+    return :unchanged
+  }
 
   // Edits that apply to a copy of the head apply to the head.
   @perform(:commit(commit)) catch _ { never }
@@ -278,6 +335,7 @@ fn Store.perform(edit self, take record: Record) {
     :commit(commit) => {
       edits.apply_all(edit @head, commit.changes)
       @history.push(commit)
+      @parked.swap_remove(commit.author)
       for stop in commit.changes.flat_map(change => change.placed()) {
         if @head.is_crowded(stop) { @crowded.push_back(stop) }
       }
@@ -287,6 +345,14 @@ fn Store.perform(edit self, take record: Record) {
       _ = @head.relabel_around(stop)
     }
     :relabel_all => @head.relabel_all()
+    :park(session, work) => {
+      @parked[session] = work
+      @parkings += 1
+    }
+    :unpark(session) => {
+      @parked.swap_remove(session)
+      @parkings += 1
+    }
   }
 
   @unsaved.push(record)

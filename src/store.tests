@@ -130,3 +130,14 @@ test "replaying the records gives the same labels, and resumes unfinished relabe
   expect store.relabel_next() and replayed.relabel_next()
   expect replayed.labels() == store.labels()
 }
+
+test "parked work that doesn't apply to its snapshot isn't resumed" {
+  work = each(
+    Parked { base: 1, changes: [] },
+    Parked { base: 0, changes: [:remove("a", gap(none, none))] },
+  )
+  var store = Store.new()
+  store.replay([:park("ann", work)])
+  expect store.resume("ann") fails DamagedWork {}
+  expect store.open.is_empty()
+}

@@ -1,5 +1,5 @@
 // Puts routes, edits and conflicts into words.
-import ./drafts { Commit, Draft }
+import ./drafts { Commit, Draft, Parked }
 import ./edits { Conflict, Edit, Gap, Stretch }
 import ./requests { BadRequest }
 import ./route { Route, Stop }
@@ -23,6 +23,10 @@ pub fn history(commits: [Commit]) -> Text {
   }
 
   text
+}
+
+pub fn work(parked: Parked) -> Text {
+  "{parked.changes.size.with_noun("edit")} at version {parked.base}"
 }
 
 pub fn update(draft: Draft, dropped: [Refusal]) -> Text {
@@ -64,6 +68,8 @@ pub fn misuse(reason: Misuse) -> Text {
   match reason {
     :already_open => "this session has already begun a transaction"
     :not_open => "this session has to begin a transaction first"
+    :has_parked_work => "this session has parked work, so it has to resume"
+    :nothing_parked => "this session has nothing parked"
     :no_such_version(asked, latest) => "there is no version {asked}: the latest is {latest}"
   }
 }
