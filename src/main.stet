@@ -16,6 +16,7 @@ type Command =
   | show(folder: cli.File, version: Size?)    // print the route at a version, or else the latest
   | history(folder: cli.File)                 // list each version's edits
   | labels(folder: cli.File)                  // print the latest route with its position labels
+  | parked(folder: cli.File)                  // list each session's parked work
 
 Options is cli.Cli { command as "COMMAND" }
 
@@ -70,6 +71,7 @@ fn perform(command: Command) -> Exit {
     :show(folder, version) => print_answer(folder.path(), :show(version))
     :history(folder) => print_answer(folder.path(), :history)
     :labels(folder) => print_answer(folder.path(), :labels)
+    :parked(folder) => print_answer(folder.path(), :parked)
   }
 }
 

@@ -4,7 +4,7 @@ import unicode
 import ./requests { Place, Request }
 
 pub type Line = blank | session(name: Text, Action) | query(Query) | relabel
-pub type Query = show(version: Size?) | history | labels
+pub type Query = show(version: Size?) | history | labels | parked
 
 pub type Action =
   | begin(version: Size?)
@@ -20,7 +20,7 @@ pub table SyntaxError | message: Str {
   not_utf8            | "the line isn't UTF-8"
   open_quote          | "a quote isn't closed"
   bare_hash           | "quote a name that holds #, or put a space after the # of a comment"
-  bad_line            | "expected show, history, labels, relabel, or a session's name and a colon"
+  bad_line            | "expected show, history, labels, parked, relabel, or a session's name and a colon"
   bad_action          | "expected begin, insert, move, reverse, remove, show, park, resume, update, commit or abort"
   bad_begin           | "expected begin, or begin at VERSION"
   bad_version         | "a version is a whole number, from 0"
@@ -41,6 +41,7 @@ pub fn parse(bytes: [u8]) -> Line {
     ["show", version] => :query(:show(parse_version(version)))
     ["history"] => :query(:history)
     ["labels"] => :query(:labels)
+    ["parked"] => :query(:parked)
     ["relabel"] => :relabel
     [first, ..] => {
       name = first.strip_suffix(":") else fail SyntaxError.bad_line

@@ -102,6 +102,7 @@ pub fn answer(store: Store, query: Query) -> Text {
     }
     :history => wording.history(store.history)
     :labels => wording.labels(store.head)
+    :parked => wording.all_parked(store.parked)
   }
 }
 

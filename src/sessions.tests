@@ -175,6 +175,17 @@ test "a resumed transaction is unfinished just when its edits differ from the pa
   expect unfinished(store) == Reply { text, lost_work: differs }
 }
 
+test "parked work is listed in the byte order of its sessions' names" {
+  var store = Store.new()
+  expect run(edit store, "parked") == ""
+  for name in ["é", "a2", "z", "a", "a10", "Z"] {
+    _ = run(edit store, "{name}: begin; {name}: park")
+  }
+
+  expect run(edit store, "parked")
+    == ["Z", "a", "a10", "a2", "z", "é"].map(name => "{name}: 0 edits at version 0\n").join("")
+}
+
 table Slip | line: Str                            | message: Str {
   syntax   | "ann: remove"                        | "expected remove STOP"
   missing  | "ann: remove z"                      | `"z" isn't on the route`

@@ -25,6 +25,10 @@ pub fn history(commits: [Commit]) -> Text {
   text
 }
 
+pub fn all_parked(parked: Map<Text, Parked>) -> Text {
+  parked.keys().sorted().map(name => "{name}: {work(parked[name])}\n").join("")
+}
+
 pub fn work(parked: Parked) -> Text {
   "{parked.changes.size.with_noun("edit")} at version {parked.base}"
 }
