@@ -15,6 +15,7 @@ data Rewiring { needs: List<Pair>, makes: List<Pair>, lays: Walk = [], new_stop:
 data Change { words: Text, rewirings: List<Rewiring> }
 
 data Session {
+  version: Int,
   walk: Walk,
   changes: List<Change> = [],
   relabeled: Set<Text> = Set(),  // The stops that were relabeled in the background meanwhile.
@@ -44,6 +45,7 @@ type Trial {
   versions: List<Walk> = [[]],
   steps: List<Step> = [],
   open: Map<Text, Session> = Map(),
+  parked: Map<Text, Session> = Map(),
 }
 
 fn pairs(names: [Text]) -> List<Pair> {
@@ -214,7 +216,10 @@ fn Trial.explanation(self, change: Change, obstacle: Obstacle) -> Text {
 
 // Returns what the session should be told.
 fn Trial.commit(edit self, name: Text, session: Session) -> Text {
-  if session.changes.is_empty() { return "nothing to commit\n" }
+  if session.changes.is_empty() {
+    @parked.swap_remove(name)
+    return "nothing to commit\n"
+  }
 
   version = @versions.size
   var walk = @versions[version - 1], steps = List<Step>()
@@ -226,12 +231,14 @@ fn Trial.commit(edit self, name: Text, session: Session) -> Text {
 
   @steps.append(steps)
   @versions.push(walk)
+  @parked.swap_remove(name)
   "committed version {version}\n"
 }
 
 fn Trial.update(edit self, name: Text, edit session: Session) {
   version = @versions.size - 1
   wanted = session.changes.take()
+  session.version = version
   session.walk = @versions[version]
   var reasons = List<Text>()
   for change in wanted {
@@ -251,6 +258,25 @@ fn Trial.update(edit self, name: Text, edit session: Session) {
 
 fn edits(count: Int) -> Text {
   if count == 1 { "1 edit" } else { "{count} edits" }
+}
+
+fn Session.summary(self) -> Text { "{edits(@changes.size)} at version {@version}\n" }
+
+fn Trial.park(edit self, name: Text, session: Session) {
+  expect @say("{name}: park") == "{name}: parked {session.summary()}"
+  @parked[name] = session
+}
+
+fn Trial.resume(edit self, name: Text) {
+  session = @parked[name]
+  expect @say("{name}: resume") == "{name}: resumed {session.summary()}"
+  expect @shown("{name}: show") == session.walk
+  @open[name] = session
+}
+
+fn Trial.check_parked(edit self) {
+  listing = @parked.map((name, session) => "{name}: {session.summary()}").sorted().join("")
+  expect @say("parked") == listing
 }
 
 // Sends the line for a session's latest edit.
@@ -309,7 +335,7 @@ fn Trial.finish(edit self, name: Text, session: Session) {
 
 fn Trial.begin(edit self, name: Text, version: Int) -> Session {
   expect @say("{name}: begin at {version}") == "{name}: began at version {version}\n"
-  Session { walk: @versions[version] }
+  Session { version, walk: @versions[version] }
 }
 
 // Crowds the latest route, under whatever transactions are open.
@@ -321,6 +347,8 @@ fn Trial.crowd(edit self) {
 
 fn Trial.take_turn(edit self, name: Text) {
   var session = @open.swap_remove(name) else {
+    if @parked.has(name) { return @resume(name) }
+
     version = if @dice.below(4) == 0 { @dice.below(@versions.size) } else { @versions.size - 1 }
     begun = @begin(name, version)
     @open[name] = begun
@@ -328,8 +356,11 @@ fn Trial.take_turn(edit self, name: Text) {
   }
 
   expect @shown("{name}: show") == session.walk
-  match @dice.below(14) {
-    0 => { _ = @say("{name}: abort") }
+  match @dice.below(18) {
+    0 => {
+      _ = @say("{name}: abort")
+      @parked.swap_remove(name)
+    }
     1..=4 => @finish(name, session)
     5 if @is_crowded => {
       @squeeze(name, edit session)
@@ -339,6 +370,7 @@ fn Trial.take_turn(edit self, name: Text) {
       @update(name, edit session)
       @open[name] = session
     }
+    8 | 9 => @park(name, session)
     else => {
       request = session.improvise(edit @dice)
       @ask(name, session, request)
@@ -365,15 +397,22 @@ fn run_trial(seed: u32, is_crowded: Bool, turns: Int) -> Trial {
     if not is_crowded and trial.dice.below(10) == 0 { _ = trial.say("relabel") }
     if not is_crowded or trial.dice.below(2) == 0 { trial.relabel_in_background() }
     expect trial.shown("show") == trial.versions[trial.versions.size - 1]
+    trial.check_parked()
   }
 
-  // A restart finds every version as it was.
+  // A restart finds every version, and all parked work, as it was.
   labels = trial.say("labels")
   records = trial.store.take_unsaved()
   trial.store = Store.new()
   trial.store.replay(records)
   for version, walk in copy trial.versions { expect trial.shown("show {version}") == walk }
   expect trial.say("labels") == labels
+  trial.check_parked()
+  for name in trial.parked.keys() {
+    trial.resume(name)
+    trial.finish(name, trial.parked[name])
+  }
+
   trial
 }
 
