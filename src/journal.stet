@@ -5,7 +5,7 @@ import bytes { Bytes }
 import error
 import io
 import server/wal
-import ./records { Record, can_replay, history_of }
+import ./records { Counts, Record, can_replay, history_of }
 import ./store { Store }
 import ./tally { Tally }
 
@@ -24,28 +24,30 @@ pub type Journal { folder: Path, log: wal.BlockingLog }
 pub data Trouble { message: Text }
 
 // What a folder held at one moment.
-data Contents { entries: List<List<u8>>, counted_versions: Size }
+data Contents { entries: List<List<u8>>, counted: Counts }
 
-spec fn has_every_counted_version(store: Store) -> Bool {
-  last tally.read returned counted and counted <= store.version()
+spec fn has_all_that_was_counted(store: Store) -> Bool {
+  last tally.read returned counted
+    and counted.versions <= store.version()
+    and counted.parkings <= store.counts().parkings
 }
 
 // Loads a folder into an empty store, creating the folder if need be, and locks out other writers.
 pub fn Journal.open(folder: Path, edit store: Store) -> Journal {
   claim if (old store).unsaved.is_empty() { store.unsaved.is_empty() }
-  claim if succeeds { has_every_counted_version(store) }
+  claim if succeeds { has_all_that_was_counted(store) }
 
   // Opening takes a cut for a crash and rewrites the log, so look first, and leave a cut one alone.
-  counted_versions = tally.read(folder)
-  if counted_versions > 0 and peek_at_versions(folder) is some(found) {
-    check_none_lost(found, counted_versions)
+  counted = tally.read(folder)
+  if counted != (Counts {}) and peek_at_counts(folder) is some(found) {
+    check_none_lost(found, counted)
   }
 
   log = wal.open_blocking(folder, log_name, entry => replay(edit store, entry)) catch e {
     fail trouble_opening(e)
   }
 
-  check_none_lost(store.version(), counted_versions)
+  check_none_lost(store.counts(), counted)
   Journal { folder, log }
 }
 
@@ -60,9 +62,9 @@ pub fn Journal.save(edit self, edit store: Store) {
     batch.records.is_empty() or wal.BlockingLog.append returned _
   }
 
-  // The tally never gets ahead of the log, so a crash can't make it look as if versions were lost.
-  claim before Tally.set(_, versions) {
-    wal.BlockingLog.append returned _ and versions == (old store).version()
+  // The tally never gets ahead of the log, so a crash can't make it look as if records were lost.
+  claim before Tally.set(_, counts) {
+    wal.BlockingLog.append returned _ and counts == (old store).counts()
   }
 
   claim if succeeds { batch.records.is_empty() or Tally.set returned _ }
@@ -71,10 +73,13 @@ pub fn Journal.save(edit self, edit store: Store) {
   records = store.take_unsaved()
   if records.is_empty() { return }
 
+  is_parking = records.any(record => record.is_parking())
+  subject: Text = if is_parking { "the change to parked work" } else { "version {store.version()}" }
+
   // The entry can be read as soon as it's written, but is taken back if its sync fails. So readers
   // are kept out until that's settled.
   (_turn, count) = (turn_to_save(@folder), Tally.open(@folder)) catch e {
-    fail Trouble { message: "version {store.version()} wasn't saved: {e}" }
+    fail Trouble { message: "{subject} wasn't saved: {e}" }
   }
 
   @log.append(bytes.encode(Batch { records })) catch e {
@@ -82,51 +87,62 @@ pub fn Journal.save(edit self, edit store: Store) {
 
     // If the log knows of no cause, its message only repeats the fate.
     reason = if e.cause is :unknown { "" } else { ": {e.operator_message()}" }
-    fail Trouble { message: "version {store.version()} {fate}{reason}" }
+    fail Trouble { message: "{subject} {fate}{reason}" }
   }
 
-  count.set(store.version()) catch e {
-    fail Trouble { message: "version {store.version()} was saved, but couldn't be counted: {e}" }
+  count.set(store.counts()) catch e {
+    fail Trouble { message: "{subject} was saved, but couldn't be counted: {e}" }
   }
 }
 
 // Loads a store without changing the folder, which a run may be using.
 pub fn load(folder: Path) -> Store {
-  claim if succeeds { has_every_counted_version(result) }
+  claim if succeeds { has_all_that_was_counted(result) }
 
-  Contents { entries, counted_versions } = settled_contents(folder)
+  Contents { entries, counted } = settled_contents(folder)
   var store = Store.new()
   for entry in take entries {
     if not replay(edit store, entry) { fail Trouble { message: "the journal is damaged" } }
   }
 
-  check_none_lost(store.version(), counted_versions)
+  check_none_lost(store.counts(), counted)
   store
 }
 
-// Counts the log's versions without replaying them. Returns none if it can't be read as it is,
+// Counts the log's records without replaying them. Returns none if it can't be read as it is,
 // which opening it will either mend or explain.
-fn peek_at_versions(folder: Path) -> Int? {
-  var versions = 0
+fn peek_at_counts(folder: Path) -> Counts? {
+  var found = Counts {}
   wal.read(folder, log_name, entry => {
     batch = bytes.try_decode<Batch>(entry) else return false
-    versions += batch.records.count(record => record is :commit(_))
+    found.versions += batch.records.count(record => record is :commit(_))
+    found.parkings += batch.records.count(record => record.is_parking())
     true
   }) catch _ {
     return none
   }
 
-  versions
+  found
 }
 
-fn check_none_lost(found: Int, counted: Size) {
-  claim succeeds == (found >= counted)
+fn check_none_lost(found: Counts, counted: Counts) {
+  claim succeeds == (found.versions >= counted.versions and found.parkings >= counted.parkings)
 
-  if found < counted { fail versions_lost(found + 1, counted) }
+  if loss(found, counted) is some(trouble) { fail trouble }
 }
 
-fn versions_lost(first: Int, last: Int) -> Trouble {
-  lost = if first == last { "version {last} is" } else { "versions {first} to {last} are" }
+fn loss(found: Counts, counted: Counts) -> Trouble? {
+  (first, last) = (found.versions + 1, counted.versions)
+  lost: Text = if first < last {
+    "versions {first} to {last} are"
+  } else if first == last {
+    "version {last} is"
+  } else if found.parkings < counted.parkings {
+    "a change to parked work is"
+  } else {
+    return none
+  }
+
   Trouble { message: "the route's history was cut short: {lost} missing" }
 }
 
@@ -137,12 +153,12 @@ fn settled_contents(folder: Path) -> Contents {
     fail Trouble { message: no_route }
   }
 
-  counted_versions = tally.read(folder)
+  counted = tally.read(folder)
 
   // A run that starts after a kill rewrites the log, and a read that overlaps that has to be
   // redone.
   entries = backoff.retry(() => read_entries(folder), e => e.cause is :busy) catch e {
-    if e.cause is :missing { fail trouble_finding(folder, counted_versions) }
+    if e.cause is :missing { fail trouble_finding(folder, counted) }
     fail trouble_opening(e)
   }
 
@@ -154,7 +170,7 @@ fn settled_contents(folder: Path) -> Contents {
     }
   }
 
-  Contents { entries, counted_versions }
+  Contents { entries, counted }
 }
 
 // A turn is a lock on the folder. Whoever is waiting for one holds a lock on the queue's file, so
@@ -201,11 +217,10 @@ fn replay(edit store: Store, entry: [u8]) -> Bool {
 }
 
 // The log can't be read without both of its files, but the one that's left may hold the history.
-fn trouble_finding(folder: Path, counted_versions: Size) -> Trouble {
+fn trouble_finding(folder: Path, counted: Counts) -> Trouble {
   match log_files.filter(name => not io.exists("{folder}/{name}")) {
     [lost] => Trouble { message: "the route's file {lost} is missing" }
-    _ if counted_versions > 0 => versions_lost(1, counted_versions)
-    else => Trouble { message: no_route }
+    else => loss(Counts {}, counted) else Trouble { message: no_route }
   }
 }
 

@@ -402,7 +402,7 @@ fn expect_refusal(outcome: CommandResult, reason: Str) {
 
 fn expect_refusals(folder: Str, reason: Str) {
   files = files_in(folder)
-  for command in ["show _", "show _ 1", "history _", "labels _", "run _", "run _"] {
+  for command in ["show _", "show _ 1", "history _", "labels _", "parked _", "run _", "run _"] {
     expect_refusal(run_command(command.replace("_", folder), input: commit_by("eve")), reason)
   }
 
@@ -784,5 +784,85 @@ test "a day's edits are parked, refused, updated and committed, over several run
         """,
       complaint: "this session has nothing parked",
     )
+  })
+}
+
+const parking_lost = "walk: the route's history was cut short: a change to parked work is missing\n"
+const parking = "bo: begin\nbo: insert x after a\nbo: move a at end\nbo: park\n"
+
+// The log's last line is a mark of its own, which the next entry is written over.
+fn end_of_entries() -> Int {
+  contents_of("hill/route.0").cut_last('\n').0.cut_last('\n').0.size
+}
+
+// What a second run does with the work that `parking` left.
+table Sequel  | lines: Str                             | listing: Str {
+  parks_again | "bo: resume\nbo: remove b\nbo: park\n" | "bo: 3 edits at version 1\n"
+  aborts      | "bo: resume\nbo: abort\n"              | ""
+  commits     | "bo: resume\nbo: commit\n"             | ""
+}
+
+test "a cut that loses a park or its end is refused until README.md's step" with scenarios {
+  set_time_limit(120s)
+  sequel = each(Sequel.all)
+  with_route(() => {
+    start = end_of_entries()
+    expect run(parking).exit_code == 0
+    parked = end_of_entries()
+    expect run(sequel.lines).exit_code == 0
+
+    for size in start..end_of_entries() {
+      for (name, contents) in files_in("hill") { write_file("copy/{name}", contents) }
+      cut("copy/route.0", size)
+      expect_refusals(
+        "copy",
+        if sequel is :commits { "version 2 is missing" } else { parking_lost },
+      )
+
+      remove_file("copy/route.tally")
+      listing = if size < parked { "" } else { "bo: 2 edits at version 1\n" }
+      expect run_command("parked copy") == CommandResult { stdout: listing }
+      expect_version("copy", 1)
+    }
+  })
+}
+
+test "a cut tally loses no parked work, and the next park mends it" with scenarios {
+  with_route(() => {
+    expect run(parking).exit_code == 0
+    for size in shorter_sizes(contents_of("hill/route.tally")) {
+      for (name, contents) in files_in("hill") { write_file("copy/{name}", contents) }
+      cut("copy/route.tally", size)
+      expect run_command("run copy", input: "bo: resume\nbo: park").exit_code == 0
+      cut("copy/route.0", end_of_entries())
+      expect_refusal(run_command("parked copy"), parking_lost)
+    }
+  })
+}
+
+test "parked work is protected in a folder that has no version" with scenarios {
+  scenarios.run(main, autostart: false, () => {
+    expect run("bo: begin; bo: park; {each("", "bo: resume; bo: commit")}").exit_code == 0
+    cut("hill/route.0", end_of_entries() - 1)
+    expect_refusals("hill", parking_lost)
+
+    for path in ["hill/route.0", "hill/route.1"] { remove_file(path) }
+    for command in ["parked hill", "run hill"] {
+      expect_refusal(run_command(command), parking_lost)
+    }
+  })
+}
+
+test "a change to parked work that can't be saved isn't reported, and exits with 3" with scenarios {
+  with_route(() => {
+    expect run("bo: begin; bo: park").exit_code == 0
+    process = start_command("run hill")
+    wait(1s)
+    set_disk_fault(:full)
+    process.type_text("bo: resume\nbo: {each("park", "abort", "commit")}\n")
+    expect process.wait_for_exit(1m) == 3
+    expect process.stdout() == "bo: resumed 0 edits at version 1\n"
+    expect process.stderr().contains("walk: the change to parked work wasn't saved")
+    expect run_command("parked hill").stdout == "bo: 0 edits at version 1\n"
   })
 }

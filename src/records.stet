@@ -13,8 +13,10 @@ pub type Record =
   | park(session: Text, work: Parked)
   | unpark(session: Text)
 
-// How many of the records there are that mustn't be lost. A parking is a park or an unpark.
+// How many of the records there are that mustn't be lost.
 pub data Counts { versions: Size = 0, parkings: Size = 0 }
+
+pub fn Record.is_parking(self) -> Bool { self is :park(_, _) | :unpark(_) }
 
 // The history that records lead to, starting from an empty store.
 pub spec fn history_of(records: [Record]) -> [Commit] {
