@@ -292,7 +292,7 @@ test "a route that has lost its spare file isn't said to be absent" with scenari
 }
 
 test "a reader says that there's no route only if none of its files is there" with scenarios {
-  reader = each("show", "history", "labels")
+  reader = each("show", "history", "labels", "parked")
   (has_first, has_second, has_queue) = (each(true, false), each(true, false), each(true, false))
   with_route(() => {
     write_file("copy/notes.txt", "")
@@ -864,5 +864,71 @@ test "a change to parked work that can't be saved isn't reported, and exits with
     expect process.stdout() == "bo: resumed 0 edits at version 1\n"
     expect process.stderr().contains("walk: the change to parked work wasn't saved")
     expect run_command("parked hill").stdout == "bo: 0 edits at version 1\n"
+  })
+}
+
+// This leaves out standard error, where a run tells of recovering from a crash.
+fn state_of(folder: Str) -> Text {
+  outcome = run_command("run {folder}", input: "parked\nhistory")
+  expect outcome.exit_code == 0
+  outcome.stdout
+}
+
+test "whatever fails, parked work is replaced, ended or committed whole" with scenarios {
+  sequel = each(Sequel.all)
+  with_route(() => {
+    expect run(parking).exit_code == 0
+    before = state_of("hill")
+    expect run_command("run dale", input: setup + parking + sequel.lines).exit_code == 0
+    after = state_of("dale")
+    expect after.starts_with("{sequel.listing}version 1")
+
+    outcome = simulate(() => run(sequel.lines))
+    if each(false, true) { power_loss() }
+    found = state_of("hill")
+    expect found == before or found == after
+    if outcome.stdout.count("\n") == sequel.lines.count("\n") { expect found == after }
+    if outcome.stderr.contains("wasn't saved") { expect found == before }
+    if found == before { expect run(sequel.lines).exit_code == 0 }
+
+    power_loss()
+    expect state_of("hill") == after
+  })
+}
+
+test "whatever fails in a folder's first park, all that was reported stays protected"
+    with scenarios {
+  with_route(() => {
+    start = end_of_entries()
+    is_reported = simulate(() => run(parking)).stdout.contains("parked")
+    power_loss()
+
+    listing = run_command("parked hill")
+    expect listing.exit_code == 0
+    expect listing.stdout == "bo: 2 edits at version 1\n"
+      or (listing.stdout == "" and not is_reported)
+    if is_reported {
+      cut("hill/route.0", start)
+      expect_refusal(run_command("parked hill"), parking_lost)
+    }
+
+    cut_into_commit("ann")
+    expect_refusal(run_command("show hill"), "version 1 is missing")
+  })
+}
+
+test "parked work is listed beside a run that changes it" with scenarios {
+  (first, second) = each(("parked hill", "run hill"), ("run hill", "parked hill"))
+  is_first_park = each(true, false)
+  script: Str = if is_first_park { parking } else { Sequel.commits.lines }
+  with_route(() => {
+    if not is_first_park { expect run(parking).exit_code == 0 }
+    check_concurrent(
+      first,
+      second,
+      ["parked hill", "history hill"],
+      first_input: script,
+      second_input: script,
+    )
   })
 }

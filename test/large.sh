@@ -29,3 +29,24 @@ code=0
 { echo a; seq 1000 -1 1; echo z; } > expected
 "$PROGRAM" show hill 1 | awk 'NR > 1 { print $2 }' | cmp - expected
 [ "$("$PROGRAM" history hill | grep -c '^version')" = $((stops / 1000 + 501)) ]
+
+# An edit at every stop is parked. A rival then spoils one in ten, and a later run keeps the rest.
+awk -v stops=$stops 'BEGIN {
+  print "ann: begin"
+  for (n = 1; n <= stops; n++) print "ann: insert p" n " before " n
+  print "ann: park\nbo: begin"
+  for (n = 10; n <= stops; n += 10) print "bo: insert q" n " before " n
+  print "bo: commit"
+}' | "$PROGRAM" run hill > out
+[ "$("$PROGRAM" parked hill)" = "ann: 100,000 edits at version $((stops / 1000 + 501))" ]
+
+code=0
+printf 'ann: resume\nann: update\nann: commit\n' | "$PROGRAM" run hill > out || code=$?
+[ $code = 1 ]
+[ "$(grep -c '^  wanted to' out)" = $((stops / 10)) ]
+{
+  echo a
+  seq $stops | awk '{ print ($1 % 10 ? "p" : "q") $1; print } $1 <= 500 { print "x" $1 }'
+  echo z
+} > expected
+"$PROGRAM" show hill | awk 'NR > 1 { print $2 }' | cmp - expected
