@@ -99,6 +99,13 @@ pub spec fn all_edited(walk: [Stop], changes: [Edit]) -> [Stop] {
   edited(all_edited(walk, changes[..changes.size - 1]), last)
 }
 
+// The edits that hold, when each is judged on the walk with those that were kept before it.
+pub spec fn kept(walk: [Stop], changes: [Edit]) -> [Edit] {
+  last = changes.last() else return []
+  earlier = kept(walk, changes[..changes.size - 1])
+  if holds(all_edited(walk, earlier), last) { earlier + [last] } else { earlier }
+}
+
 pub spec fn can_undo(walk: [Stop], changes: [Edit]) -> Bool {
   last = changes.last() else return true
   undo_holds(walk, last) and can_undo(undone(walk, last), changes[..changes.size - 1])

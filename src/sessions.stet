@@ -1,7 +1,7 @@
 // Carries out a script's lines on a store, and returns what to print. It touches no files.
 import ./blame
 import ./drafts { Commit, Parked }
-import ./edits { Conflict, Edit, all_hold, holds }
+import ./edits { Conflict, Edit, all_hold, holds, kept }
 import ./requests { BadRequest, asks_for }
 import ./script { Action, Query, SyntaxError }
 import ./store { DamagedWork, Misuse, Refusal, Store }
@@ -73,7 +73,14 @@ pub fn run_line(edit store: Store, line: [u8]) -> Reply {
           }
       }
       :request(_) => store.open.get(name)?.base == (old store).open.get(name)?.base
-      :update => succeeds == (old store).open.has(name) and succeeds == store.open.has(name)
+      :update => succeeds == (old store).open.has(name)
+        and succeeds == store.open.has(name)
+        and if succeeds {
+          store.open[name].base == store.version()
+            and store.open[name].changes == kept(store.head.order(), (old store).open[name].changes)
+            and result.lost_work
+              == (store.open[name].changes.size < (old store).open[name].changes.size)
+        }
       :show => identical(store.open, (old store).open)
       :resume => if succeeds { not (old store).open.has(name) and store.open.has(name) }
       :commit | :abort | :park =>

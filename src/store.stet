@@ -3,7 +3,7 @@
 must only panic explicitly
 
 import ./drafts { Commit, Draft, Parked, is_valid, order_after }
-import ./edits { Conflict, Edit, all_edited, all_hold }
+import ./edits { Conflict, Edit, all_edited, all_hold, kept }
 import ./order { has_no_repeats }
 import ./records { Counts, Record, applies, can_replay, history_of }
 import ./route { Route, Stop }
@@ -66,6 +66,29 @@ pub spec fn Refusal.is_right(self, snapshot: [Stop], latest: [Stop], changes: [E
       and all_hold(latest, changes[..at])
       and not edits.holds(all_edited(latest, changes[..at]), @change)
   }
+}
+
+// True if these are the edits that aren't kept, in order, each with something that it relies on and
+// that's wanting in the walk that it was judged on.
+pub spec fn are_dropped(refusals: [Refusal], latest: [Stop], changes: [Edit]) -> Bool {
+  last = changes.last() else return refusals.is_empty()
+  earlier = changes[..changes.size - 1]
+  walk = all_edited(latest, kept(latest, earlier))
+  if edits.holds(walk, last) { return are_dropped(refusals, latest, earlier) }
+
+  refusal = refusals.last() else return false
+  refusal.change == last
+    and refusal.conflict.concerns(last)
+    and refusal.conflict.is_true_of(walk)
+    and are_dropped(refusals[..refusals.size - 1], latest, earlier)
+}
+
+// An update takes nothing from a transaction that could have committed.
+pub proof fn nothing_is_dropped(latest: [Stop], changes: [Edit]) {
+  require all_hold(latest, changes)
+  claim kept(latest, changes) == changes and are_dropped([], latest, changes)
+
+  if not changes.is_empty() { nothing_is_dropped(latest, changes[..changes.size - 1]) }
 }
 
 spec fn spares_other_sessions(was: Store, now: Store, session: Text) -> Bool {
@@ -177,6 +200,22 @@ pub fn Store.stage(edit self, session: Text, change: Edit) {
 
 // Moves a session's transaction onto the latest version, and returns the edits that it had to drop.
 pub fn Store.update(edit self, session: Text) -> List<Refusal> {
+  claim succeeds == (old @open).has(session) and succeeds == @open.has(session)
+  claim if succeeds and (old @open).get(session) is some(was) {
+    @open.get(session) is some(now)
+      and now.base == @history.size
+      and now.changes == kept(@head.order(), was.changes)
+      and are_dropped(result, @head.order(), was.changes)
+  }
+
+  // No edit goes without a word, and what's left can be committed.
+  claim if succeeds {
+    @open[session].changes.size + result.size == (old @open)[session].changes.size
+      and all_hold(@head.order(), @open[session].changes)
+  }
+
+  claim @history == old @history and spares_other_sessions(old self, self, session)
+
   edit draft = @open.get(session) else fail Misuse.not_open
   keep_what_holds(edit draft, @history)
 }
@@ -184,14 +223,32 @@ pub fn Store.update(edit self, session: Text) -> List<Refusal> {
 // Like `rebase`, but goes on past an edit that doesn't apply.
 fn keep_what_holds(edit draft: Draft, history: [Commit]) -> List<Refusal> {
   proved require is_valid(history) and draft.follows(history)
+  spec latest = order_after(history)
+  claim draft.follows(history) and draft.base == history.size
+  claim draft.changes == kept(latest, old draft.changes)
+  claim are_dropped(result, latest, old draft.changes)
+  claim draft.changes.size + result.size == (old draft).changes.size
 
-  if draft.base == history.size { return [] }
+  if draft.base == history.size {
+    proof nothing_is_dropped(latest, draft.changes)
+    return []
+  }
 
   changes = draft.changes
   draft.reset(history, history.size)
   var dropped = List<Refusal>()
-  for change in changes {
-    draft.apply(change) catch conflict { dropped.push(Refusal { change, conflict }) }
+  for done, change in changes {
+    invariant draft.follows(history) and draft.base == history.size
+    invariant draft.changes == kept(latest, changes[..done])
+    invariant are_dropped(dropped, latest, changes[..done])
+    invariant draft.changes.size + dropped.size == done
+
+    draft.apply(change) catch conflict {
+      spec snapshot = order_after(history[..old draft.base])
+      proof drafts.valid_up_to(history, old draft.base)
+      proof edits.conflict_is_true(snapshot, draft.route.order(), changes, done, conflict)
+      dropped.push(Refusal { change, conflict })
+    }
   }
 
   dropped

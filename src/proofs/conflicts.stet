@@ -161,3 +161,20 @@ pub proof fn conflict_is_real(
   arose_under_edit(all_edited(snapshot, made), all_edited(latest, made), changes[done], conflict)
   arose_before_edits(snapshot, latest, made, conflict)
 }
+
+// If one of the edits that held in a snapshot meets a conflict in any walk, it's true of that walk.
+pub proof fn conflict_is_true(
+  snapshot: [Stop],
+  walk: [Stop],
+  changes: [Edit],
+  done: Int,
+  conflict: Conflict,
+) {
+  require has_no_repeats(snapshot) and has_no_repeats(walk) and 0 <= done < changes.size
+  require all_hold(snapshot, changes) and conflict.explains(walk, changes[done])
+  claim conflict.concerns(changes[done]) and conflict.is_true_of(walk)
+
+  one_more_edit(snapshot, changes, done)
+  undoing_all(snapshot, changes[..done])
+  arose_under_edit(all_edited(snapshot, changes[..done]), walk, changes[done], conflict)
+}
