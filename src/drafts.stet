@@ -24,6 +24,17 @@ pub spec fn is_valid(history: [Commit]) -> Bool {
   is_valid(earlier) and all_hold(order_after(earlier), last.changes)
 }
 
+// True if the work's edits apply to its snapshot.
+pub spec fn Parked.fits(self, history: [Commit]) -> Bool {
+  @base <= history.size and all_hold(order_after(history[..@base]), @changes)
+}
+
+// No later commit can stop parked work from being resumed.
+pub proof fn still_fits(work: Parked, history: [Commit], later: [Commit]) {
+  require work.fits(history) and history.is_prefix_of(later)
+  claim work.fits(later)
+}
+
 // The route at version `base`, with `changes` made to it since.
 pub type Draft {
   pub readonly base: Size,

@@ -77,15 +77,16 @@ fn perform(command: Command) -> Exit {
 
 // A failure to save ends the run, so nothing is ever built on a commit that isn't on the disk.
 fn run_script(folder: Path, take input: io.Reader) -> Exit {
-  // Nothing is printed while a version is unsaved, or after a failure to save one.
+  // Nothing is printed while a version or a change to parked work is unsaved, or after a failed
+  // save.
   claim never uses Stdout except [print_reply]
   claim before print_reply(_, _) { Journal.save never failed }
 
   var store = Store.new(), number = 0, lost_work = false
   var log = Journal.open(folder, edit store)
   while input.read_line() is some(line) {
-    // Each line starts with every version on the disk.
-    invariant store.has_saved_all_versions()
+    // Each line starts with every version and all parked work on the disk.
+    invariant store.has_saved_all_work()
 
     number += 1
     saved_counts = store.counts()
@@ -109,7 +110,7 @@ fn run_script(folder: Path, take input: io.Reader) -> Exit {
 }
 
 fn print_reply(store: Store, reply: sessions.Reply) {
-  proved require store.has_saved_all_versions()
+  proved require store.has_saved_all_work()
 
   io.write_stdout(reply.text)
 }

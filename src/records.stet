@@ -25,6 +25,17 @@ pub spec fn history_of(records: [Record]) -> [Commit] {
   if last is :commit(commit) { earlier + [commit] } else { earlier }
 }
 
+// The work that records leave parked for a session.
+pub spec fn parked_by(records: [Record], session: Text) -> Parked? {
+  last = try records.last()
+  match last {
+    :park(name, work) if name == session => work
+    :unpark(name) if name == session => none
+    :commit(commit) if commit.author == session => none
+    else => parked_by(records[..records.size - 1], session)
+  }
+}
+
 pub spec fn applies(walk: [Stop], record: Record) -> Bool {
   match record {
     :commit(commit) => all_hold(walk, commit.changes)

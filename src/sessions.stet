@@ -4,8 +4,10 @@ import ./drafts { Commit, Parked }
 import ./edits { Conflict, Edit, all_hold, holds, kept }
 import ./requests { BadRequest, asks_for }
 import ./script { Action, Query, SyntaxError }
-import ./store { DamagedWork, Misuse, Refusal, Store }
+import ./store { DamagedWork, Misuse, Refusal, Store, spares_other_sessions }
 import ./wording
+
+part proofs/sessions
 
 // `lost_work` means that edits were dropped without the script asking for that.
 pub data Reply { text: Text = "", lost_work: Bool = false }
@@ -14,78 +16,26 @@ pub data Reply { text: Text = "", lost_work: Bool = false }
 pub data Mistake { message: Text }
 
 pub fn run_line(edit store: Store, line: [u8]) -> Reply {
-  // A request adds the edit that it asks for, with the neighbors that the session could see.
-  claim if script.parse(line) returns :session(name, :request(request)) {
-    if succeeds {
-      (old store).open.get(name) is some(was)
-        and store.open.get(name) is some(now)
-        and now.changes.last() is some(change)
-        and now.changes == was.changes + [change]
-        and asks_for(request, change)
-        and holds(was.route.order(), change)
-    } else {
-      every change: Edit {
-        not ((old store).open.get(name) is some(was)
-          and asks_for(request, change)
-          and holds(was.route.order(), change))
-      }
-    }
-  }
-
   claim store.saved == (old store).saved and (old store).history.is_prefix_of(store.history)
+  claim store.has_counted_parking_since(old store)
 
-  // Only a commit makes a version, and it does so exactly when its edits apply to the latest route.
-  claim if script.parse(line) fails _ { fails and store.history == (old store).history }
-  claim if script.parse(line) returns parsed {
-    if parsed is :session(name, :commit) and (old store).open.get(name) is some(ended) {
-      succeeds
-        and result.lost_work == not all_hold((old store).head.order(), ended.changes)
-        and store.history
-          == if result.lost_work or ended.changes.is_empty() {
-            (old store).history
-          } else {
-            (old store).history + [Commit { author: name, changes: ended.changes }]
-          }
-    } else {
-      store.history == (old store).history
-    }
-  }
-
-  // A line touches no transaction but its own session's, so a query or `relabel` touches none.
-  claim every other: Text {
-    (script.parse(line) returns :session(name, _) and name == other)
-      or identical(store.open.get(other), (old store).open.get(other))
-  }
-
-  // A session's line begins or ends its transaction just when it says so.
+  // A session's line does just what it says, and touches no other session's work. No other line
+  // touches anyone's, or makes a version.
+  claim if script.parse(line) fails _ { fails }
   claim if script.parse(line) returns :session(name, action) {
-    match action {
-      :begin(asked) => {
-        version = asked else (old store).version()
-        succeeds
-            == (not (old store).open.has(name)
-              and not (old store).parked.has(name)
-              and version <= (old store).version())
-          and if succeeds {
-            store.open.get(name) is some(now) and now.base == version and now.changes.is_empty()
-          } else {
-            identical(store.open, (old store).open)
-          }
+    succeeds == can_act(old store, name, action)
+      and spares_other_sessions(old store, store, name)
+      and if succeeds {
+        is_open_as_asked(old store, store, name, action, result.lost_work)
+          and is_parked_as_asked(old store, store, name, action, result.lost_work)
+          and is_committed_as_asked(old store, store, name, action, result.lost_work)
+      } else {
+        is_left_alone(old store, store, name, action)
       }
-      :request(_) => store.open.get(name)?.base == (old store).open.get(name)?.base
-      :update => succeeds == (old store).open.has(name)
-        and succeeds == store.open.has(name)
-        and if succeeds {
-          store.open[name].base == store.version()
-            and store.open[name].changes == kept(store.head.order(), (old store).open[name].changes)
-            and result.lost_work
-              == (store.open[name].changes.size < (old store).open[name].changes.size)
-        }
-      :show => identical(store.open, (old store).open)
-      :resume => if succeeds { not (old store).open.has(name) and store.open.has(name) }
-      :commit | :abort | :park =>
-        succeeds == (old store).open.has(name) and not store.open.has(name)
-    }
+  } else {
+    store.history == (old store).history
+      and identical(store.open, (old store).open)
+      and identical(store.parked, (old store).parked)
   }
 
   dispatch(edit store, line) catch failure {
@@ -150,6 +100,22 @@ fn dispatch(edit store: Store, line: [u8]) -> Reply {
 
 fn act(edit store: Store, session: Text, action: Action) -> Reply {
   claim store.saved == (old store).saved and (old store).history.is_prefix_of(store.history)
+  claim store.has_counted_parking_since(old store)
+  claim succeeds == can_act(old store, session, action)
+  claim spares_other_sessions(old store, store, session)
+  claim if succeeds {
+    is_open_as_asked(old store, store, session, action, result.lost_work)
+  }
+
+  claim if succeeds {
+    is_parked_as_asked(old store, store, session, action, result.lost_work)
+  }
+
+  claim if succeeds {
+    is_committed_as_asked(old store, store, session, action, result.lost_work)
+  }
+
+  claim if fails { is_left_alone(old store, store, session, action) }
 
   // What a mistake says about the stops is true of the route that the session sees.
   claim if fails Conflict(reason) {

@@ -5,7 +5,7 @@ must only panic explicitly
 import ./drafts { Commit, Draft, Parked, is_valid, order_after }
 import ./edits { Conflict, Edit, all_edited, all_hold, kept }
 import ./order { has_no_repeats }
-import ./records { Counts, Record, applies, can_replay, history_of }
+import ./records { Counts, Record, applies, can_replay, history_of, parked_by }
 import ./route { Route, Stop }
 
 pub type Store {
@@ -37,8 +37,11 @@ pub type Store {
   claim every _, draft in @open { draft.follows(@history) }
   claim every draft in @spare { draft.follows(@history) }
 
-  // The store's records replay, and give exactly its history.
+  // The store's records replay, and give exactly its history and its parked work.
   claim can_replay(@saved + @unsaved) and history_of(@saved + @unsaved) == @history
+  claim every session: Text {
+    parked_by(@saved + @unsaved, session) == @parked.get(session)
+  }
 
   // A version never changes once it's made.
   claim every method { (old @history).is_prefix_of(@history) }
@@ -91,9 +94,11 @@ pub proof fn nothing_is_dropped(latest: [Stop], changes: [Edit]) {
   if not changes.is_empty() { nothing_is_dropped(latest, changes[..changes.size - 1]) }
 }
 
-spec fn spares_other_sessions(was: Store, now: Store, session: Text) -> Bool {
+pub spec fn spares_other_sessions(was: Store, now: Store, session: Text) -> Bool {
   every other: Text {
-    other == session or identical(now.open.get(other), was.open.get(other))
+    other == session
+      or (identical(now.open.get(other), was.open.get(other))
+        and now.parked.get(other) == was.parked.get(other))
   }
 }
 
@@ -103,8 +108,16 @@ pub fn Store.version(self) -> Size { @history.size }
 
 pub fn Store.counts(self) -> Counts { Counts { versions: @version(), parkings: @parkings } }
 
-// True if replaying just the saved records would give every version.
-pub spec fn Store.has_saved_all_versions(self) -> Bool { history_of(@saved) == @history }
+// True unless parked work has changed with nothing in the counts to show for it.
+pub spec fn Store.has_counted_parking_since(self, was: Store) -> Bool {
+  @counts() != was.counts() or identical(@parked, was.parked)
+}
+
+// True if replaying just the saved records would give every version, and just this parked work.
+pub spec fn Store.has_saved_all_work(self) -> Bool {
+  history_of(@saved) == @history
+    and every session: Text { parked_by(@saved, session) == @parked.get(session) }
+}
 
 pub fn Store.stops_at(self, version: Size) -> List<Stop> {
   claim succeeds == (version <= @history.size)
@@ -142,6 +155,19 @@ pub fn Store.begin(edit self, session: Text, version: Size) {
 
 // Closes a session's transaction, and keeps it in place of what the session had parked.
 pub fn Store.park(edit self, session: Text) {
+  claim succeeds == (old @open).has(session) and not @open.has(session)
+  claim @has_counted_parking_since(old self)
+  claim if (old @open).get(session) is some(was) {
+    @parked.get(session) is some(now)
+      and now.base == was.base
+      and now.changes == was.changes
+      and now.fits(@history)
+  } else {
+    identical(@parked, old @parked)
+  }
+
+  claim @history == old @history and spares_other_sessions(old self, self, session)
+
   draft = @open.swap_remove(session) else fail Misuse.not_open
   work = Parked { base: draft.base, changes: draft.changes }
   @spare.push(draft)
@@ -151,12 +177,28 @@ pub fn Store.park(edit self, session: Text) {
 // Parked edits are checked here and not as they're loaded, so only their own session pays for
 // going back to their snapshot.
 pub fn Store.resume(edit self, session: Text) {
+  claim succeeds
+    == (not (old @open).has(session) and @parked.get(session) is some(was) and was.fits(@history))
+  claim if fails { identical(@open, old @open) }
+  claim if succeeds {
+    @open.get(session) is some(now)
+      and now.base == @parked[session].base
+      and now.changes == @parked[session].changes
+  }
+
+  claim @history == old @history and spares_other_sessions(old self, self, session)
+
   if @open.has(session) { fail Misuse.already_open }
   work = @parked.get(session) else fail Misuse.nothing_parked
   if work.base > @version() { fail DamagedWork {} }
 
   var draft = @draft_at(work.base)
-  for change in work.changes {
+  for done, change in work.changes {
+    invariant draft.follows(@history)
+      and draft.base == work.base
+      and draft.changes == work.changes[..done]
+
+    proof edits.one_more_edit(order_after(@history[..work.base]), work.changes, done)
     draft.apply(change) catch _ { fail DamagedWork {} }
   }
 
@@ -256,6 +298,8 @@ fn keep_what_holds(edit draft: Draft, history: [Commit]) -> List<Refusal> {
 
 pub fn Store.abort(edit self, session: Text) {
   claim succeeds == (old @open).has(session) and not @open.has(session)
+  claim @has_counted_parking_since(old self)
+  claim if succeeds { not @parked.has(session) } else { identical(@parked, old @parked) }
   claim @history == old @history and spares_other_sessions(old self, self, session)
 
   draft = @open.swap_remove(session) else fail Misuse.not_open
@@ -267,6 +311,13 @@ pub fn Store.abort(edit self, session: Text) {
 pub fn Store.commit(edit self, session: Text) -> Outcome {
   claim succeeds == (old @open).has(session) and not @open.has(session)
   claim if fails { @history == old @history }
+  claim @has_counted_parking_since(old self)
+  claim if succeeds and result is not :refused(_) {
+    not @parked.has(session)
+  } else {
+    identical(@parked, old @parked)
+  }
+
   claim spares_other_sessions(old self, self, session)
   claim if succeeds and (old @open).get(session) is some(ended) {
     match result {
@@ -387,6 +438,7 @@ fn Store.perform(edit self, take record: Record) {
   claim @unsaved == if succeeds { old @unsaved + [old record] } else { old @unsaved }
   claim @history
     == if succeeds and old record is :commit(added) { old @history + [added] } else { old @history }
+  claim @parkings == old @parkings + if (old record).is_parking() { 1 } else { 0 }
 
   match record {
     :commit(commit) => {
