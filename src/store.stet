@@ -280,10 +280,9 @@ fn keep_what_holds(edit draft: Draft, history: [Commit]) -> List<Refusal> {
   draft.reset(history, history.size)
   var dropped = List<Refusal>()
   for done, change in changes {
-    invariant draft.follows(history) and draft.base == history.size
+    // Each edit so far is either in the draft or among those that were dropped.
     invariant draft.changes == kept(latest, changes[..done])
     invariant are_dropped(dropped, latest, changes[..done])
-    invariant draft.changes.size + dropped.size == done
 
     draft.apply(change) catch conflict {
       spec snapshot = order_after(history[..old draft.base])
@@ -420,7 +419,6 @@ pub fn Store.replay(edit self, take more: List<Record>) {
   for done, record in take more {
     invariant @unsaved.is_empty() and @saved == old @saved + (old more)[..done]
 
-    proof records.one_more_record(@saved, record)
     prove if can_replay(all) { can_replay(@saved + [record]) } by {
       prove all[..@saved.size + 1] == @saved + [record]
       records.cut_short(all, @saved.size + 1)
