@@ -32,12 +32,13 @@ In that script, three carriers edit the route at once. Its output ends like this
 | `walk show FOLDER [VERSION]` | Prints the route at a version, or else the latest. Version 0 is empty |
 | `walk history FOLDER` | Lists each version's author and edits |
 | `walk labels FOLDER` | Prints the latest route with its sortable position labels |
+| `walk parked FOLDER` | Lists each session's work as it was last parked |
 
-The exit code is 1 if edits were lost to a conflict or never committed, 2 for a mistake in the
-command or the script, and 3 for trouble with a file.
+The exit code is 1 if edits were refused over a conflict, dropped by an update, or neither committed
+nor parked. It's 2 for a mistake in the command or the script, and 3 for trouble with a file.
 
-`show`, `history` and `labels` can read beside a run. If one is suspended while it reads, as by
-Ctrl-Z, it holds up commits until it's resumed or ended.
+`show`, `history`, `labels` and `parked` can read beside a run. If one is suspended while it reads,
+as by Ctrl-Z, it holds up commits until it's resumed or ended.
 
 ## Scripts
 
@@ -51,8 +52,11 @@ Each line is one step. Words are quoted as in a shell.
 | `NAME: reverse STOP through STOP` | Walks a stretch the other way |
 | `NAME: remove STOP` | Takes a stop off the route |
 | `NAME: show` | Prints the session's snapshot, with its own edits |
+| `NAME: park` | Saves the transaction in the folder, and closes it |
+| `NAME: resume` | Reopens the parked transaction, in this run or a later one |
+| `NAME: update` | Moves the transaction onto the latest version, and drops the edits that no longer hold |
 | `NAME: commit`, `NAME: abort` | Ends the transaction |
-| `show [VERSION]`, `history`, `labels` | The same as those commands |
+| `show [VERSION]`, `history`, `labels`, `parked` | The same as those commands |
 | `relabel` | Renumbers every stop now. Crowded stretches are relabeled without being asked |
 
 A PLACE is `after STOP`, `before STOP`, `between STOP and STOP`, `at start` or `at end`.
@@ -68,6 +72,23 @@ An edit relies on both neighbors at its PLACE, even if it names only one. It als
 of neighbors in and around what it moves, reverses or removes. The start and the end count as
 neighbors.
 
+## Parking and updating
+
+Parked work stays in the folder, even while it's resumed, until its session parks again, aborts,
+commits a version or has nothing to commit. Until then the session has to `resume`, and can't
+`begin`. A refused commit, a mistake or the script's end leaves what was last parked.
+
+`update` judges each edit in turn, on the latest route with the edits kept so far. It never gives an
+edit other neighbors, and it says why it dropped each one:
+
+    ann: updated to version 2: kept 4 edits, dropped 1 edit
+      wanted to insert "red door" between "blue stairs" and "well"
+      but now "blue stairs" is followed by "chapel", not "well"
+
+An update saves nothing, so follow it with `commit` or `park`.
+
+Once anything has been parked in a folder, a `walk` from before there was parking refuses it.
+
 ## Backups
 
 Copy the whole folder while no `run` is using it, and check that the copy has the same history:
@@ -75,27 +96,28 @@ Copy the whole folder while no `run` is using it, and check that the copy has th
     cp -Rp hill backup && sync
     walk history hill > expected && walk history backup | cmp - expected
 
-The history is in route.0 or route.1, and each commit is counted in route.tally before it's reported.
-If the history has been cut short of that count, every command leaves it alone, exits with 3 and says
-what's lost:
+The history is in route.0 or route.1, along with parked work. Each commit and each change to parked
+work is counted in route.tally before it's reported. If the history has been cut short of those
+counts, every command leaves it alone, exits with 3 and says what's lost, in one of these ways:
 
     walk: the route's history was cut short: versions 83 to 200 are missing
+    walk: the route's history was cut short: a change to parked work is missing
 
 **If you have no better copy,** this one step lets you go on from what's left. The lost versions'
-numbers are then used again.
+numbers are then used again, and parked work is as it was at the cut, even if it has since ended.
 
     rm FOLDER/route.tally
 
 That doesn't help if the message is "the journal is damaged". A cut gives that if it falls in the
-log's first line, or among versions that a run has since copied as it recovered from a crash or a cut.
+log's first line, or among entries that a run has since copied as it recovered from a crash or a cut.
 
 These losses can't be noticed:
 
-- A complete older copy, which looks just like a route that had no more commits.
+- A complete older copy, which looks just like a route that had no more commits or parks.
 - A cut log whose route.tally is missing, cut or older too. If route.tally can't be made out, as may
-  also happen in a power cut, commands warn and go on, and the next commit mends it.
+  also happen in a power cut, commands warn and go on, and the next commit or park mends it.
 - A cut in a folder that was written before there was a route.tally. It's protected from its next
-  commit on.
+  commit or park on.
 
 ## What's proved, and what's tested
 
@@ -104,7 +126,7 @@ These are proved, for every call that returns.
 **The route**
 - Every live stop appears exactly once in each snapshot. No edit loses a stop or brings one in, other
   than the one that it removes or inserts.
-- Relabeling changes no version's order and no open transaction.
+- Relabeling changes no version's order and no open transaction or parked work.
 - A version never changes during a run. A session sees the version that it asked to begin at, with
   only its own edits.
 
@@ -118,8 +140,9 @@ These are proved, for every call that returns.
   of the route that the session sees.
 
 **Transactions**
-- A session can begin whenever it has no transaction and the version exists. A commit or an abort
-  ends its transaction, even if the commit is refused. No line but a commit makes a version.
+- A session can begin whenever it has no transaction or parked work, and the version exists. A
+  commit, an abort or a park ends its transaction, even if the commit is refused. No line but a
+  commit makes a version, and that holds only its own transaction's edits.
 - Only a session's own lines can change or end its transaction.
 - A transaction commits, whole, only if the neighbors that each of its edits names still hold. It's
   refused only if some don't, or a stop that it inserts is already there. Labels have no say in that.
@@ -128,14 +151,24 @@ These are proved, for every call that returns.
 - The cause of a conflict is always found. It's the latest edit that brought the conflict about, and
   was committed after the session's snapshot.
 
+**Parking and updating**
+- A park keeps the transaction's snapshot and edits, and a resume gives back just those. No later
+  commit can stop that work from being resumed.
+- Parked work changes only when its own session parks, aborts or has a commit that isn't refused.
+- An update keeps just the edits that hold on the latest route with those kept before them, in order
+  and unchanged. What's left can be committed, and if all of it could have been, nothing is dropped.
+- Each dropped edit is handed over to be printed, in order, with something that it relied on and that
+  the route it was judged on doesn't have.
+
 **Saving,** as far as the calls to the write-ahead log, which is from Stet's library
-- A store's records replay and give the same history. If only the earlier ones are left, they replay
-  too, and give the earlier versions.
+- A store's records replay and give the same history and parked work. If only the earlier ones are
+  left, they replay too, and give the earlier versions. One record both commits work and unparks it.
 - Each save hands the log all the unsaved records as one entry, which reads back as those records.
-- A run prints no reply until the log has accepted every version, and none after a save has failed.
-- A save counts its version only after the log has accepted it, and succeeds only once the count has
+- A run prints no reply until the log has accepted every version and the parked work as it stands,
+  and none after a save has failed.
+- A save writes its counts only after the log has accepted its entry, and succeeds only once they've
   been written and synced.
-- A folder never opens with fewer versions than the count that was read from it.
+- A folder never opens with fewer versions or changes to parked work than the counts read from it.
 
 **Panics.** The engine's own code has no index out of range, overflow or other panic, short of
 running out of memory or filling a list or a map. That leaves out the libraries that it calls, and
@@ -144,18 +177,21 @@ the modules script, wording, sessions, journal, tally and main.
 These are checked at run time:
 
 - Each commit's neighbors are checked again whenever it's loaded, and a log that fails is refused.
+- Parked edits are checked against their snapshot when they're resumed. If they don't apply, the run
+  says that the journal is damaged, and exits with 3.
 - Records are replayed only into a store that has nothing unsaved.
 
 The rest is only tested:
 
 - That the log keeps an entry whole or not at all, and that loading gives back each one that it
   accepted. The tests simulate kills, power cuts and a failing disk, and kill the real program amid
-  commits that hold every kind of edit.
-- That the count reads back as it was written, that a cut log is left as it is, and that no crash or
-  reader is mistaken for a cut. The tests cut each of a folder's files at each byte of its data.
+  commits that hold every kind of edit, and amid parks and their commits.
+- That the counts read back as they were written, that a cut log is left as it is, and that no crash
+  or reader is mistaken for a cut. The tests cut each of a folder's files at each byte of its data.
 - That two runs can't write at once, that readers and commits each get a turn, and that a version
   that a reader has shown stays in the history. NOTES.md has the exceptions.
-- Parsing a line, picking the version that `show` prints, all the wording, and the exit codes.
+- Parsing a line, picking the version that `show` prints, listing parked work, finding what's
+  unfinished at a script's end, all the wording, and the exit codes.
   Interleaved sessions are compared with a slow model that has no labels, down to the words of each
   edit and each conflict. Some of those trials crowd the labels until they run out.
 - That background relabeling relieves crowding, and that replaying gives the same labels.
