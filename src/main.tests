@@ -875,6 +875,7 @@ fn state_of(folder: Str) -> Text {
 }
 
 test "whatever fails, parked work is replaced, ended or committed whole" with scenarios {
+  set_time_limit(120s)
   sequel = each(Sequel.all)
   with_route(() => {
     expect run(parking).exit_code == 0

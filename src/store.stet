@@ -280,9 +280,12 @@ fn keep_what_holds(edit draft: Draft, history: [Commit]) -> List<Refusal> {
   draft.reset(history, history.size)
   var dropped = List<Refusal>()
   for done, change in changes {
+    invariant draft.follows(history) and draft.base == history.size
+
     // Each edit so far is either in the draft or among those that were dropped.
     invariant draft.changes == kept(latest, changes[..done])
     invariant are_dropped(dropped, latest, changes[..done])
+    invariant draft.changes.size + dropped.size == done
 
     draft.apply(change) catch conflict {
       spec snapshot = order_after(history[..old draft.base])
