@@ -1,7 +1,10 @@
 # Notes
 
 ## Open questions about the spec
-None.
+- **Can work be handed to a session that has work of its own?** The ticket says that OTHER is any
+  session, but a session has room for only one piece of work. Taken as no, since rule 10 comes first.
+  A handover would replace what OTHER has parked. If OTHER has a transaction open, even an empty one,
+  its next park, abort or commit would wipe out the handed work unseen. So both are mistakes.
 
 ## Rules that must always hold
 1. Every live stop appears exactly once in each snapshot, even after a kill.
@@ -23,6 +26,9 @@ None.
 12. An update keeps or reports each edit, drops none that holds, and a commit straight after it is
     never refused.
 13. Parked edits appear in no version and no other session's route.
+14. Work that's handed over arrives edit for edit, with its snapshot.
+15. After a kill or a power cut, a handover has happened whole or not at all, and one that was
+    reported has happened.
 
 ## Other rules
 - Neighbors have a direction, so two stops aren't "next to each other" once their alley is reversed.
@@ -42,7 +48,9 @@ None.
   commit or a change to parked work that can't be saved. Earlier commits and parked work stay, and
   open transactions are dropped.
 - A transaction outlives its run only as it was last parked. One with no edits makes no version.
-- Parked work has to be resumed before it can be aborted, committed, updated or shown.
+- Parked work has to be resumed before it can be aborted, committed, updated, shown or handed over.
+- A handover with no transaction open is told to begin one, whatever the other session has. If that
+  session has resumed its parked work, the mistake names the parked work.
 - `begin at` with parked work is told to resume, even if there's no such version.
 - At a script's end, only a resumed transaction's edits are compared with what's parked, and not its
   snapshot. So an update that kept every edit, and wasn't parked, is forgotten with no line.
