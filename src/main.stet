@@ -45,6 +45,7 @@ claim never uses Store.take_unsaved except [Journal.open, Journal.save, journal.
 claim never uses Store.begin except [sessions.run_line]
 claim never uses Store.stage except [sessions.run_line]
 claim never uses Store.park except [sessions.run_line]
+claim never uses Store.hand_over except [sessions.run_line]
 claim never uses Store.resume except [sessions.run_line]
 claim never uses Store.update except [sessions.run_line]
 claim never uses Store.commit except [sessions.run_line]

@@ -787,6 +787,117 @@ test "a day's edits are parked, refused, updated and committed, over several run
   })
 }
 
+test "a day's edits are handed on twice, and whoever commits them is the author" with scenarios {
+  scenarios.run(main, autostart: false, () => {
+    expect_run(
+      """
+        ann: begin; ann: insert bakery at end; ann: insert well at end; ann: insert chapel at end
+        ann: commit; ann: begin; ann: insert kiosk after bakery; ann: park; ann: resume
+        ann: insert "fig tree" at end; ann: park for bo; parked; show; ann: begin; ann: abort
+        """,
+      exit_code: 0,
+      stdout: """
+        ann: began at version 0
+        ann: will insert "bakery" between the start and the end
+        ann: will insert "well" between "bakery" and the end
+        ann: will insert "chapel" between "well" and the end
+        ann: committed version 1
+        ann: began at version 1
+        ann: will insert "kiosk" between "bakery" and "well"
+        ann: parked 1 edit at version 1
+        ann: resumed 1 edit at version 1
+        ann: will insert "fig tree" between "chapel" and the end
+        ann: parked 2 edits at version 1 for bo
+        bo: 2 edits at version 1
+        version 1: 3 stops
+          1. bakery
+          2. well
+          3. chapel
+        ann: began at version 1
+        ann: aborted
+        """,
+    )
+
+    expect_run(
+      "parked; ann: resume",
+      exit_code: 2,
+      stdout: "bo: 2 edits at version 1",
+      complaint: "this session has nothing parked",
+    )
+
+    expect_run(
+      """
+        cy: begin; cy: insert "red door" before well; cy: commit; bo: resume
+        bo: park for "relief 2"; cy: begin at 0; cy: park for di
+        """,
+      exit_code: 0,
+      stdout: """
+        cy: began at version 1
+        cy: will insert "red door" between "bakery" and "well"
+        cy: committed version 2
+        bo: resumed 2 edits at version 1
+        bo: parked 2 edits at version 1 for relief 2
+        cy: began at version 0
+        cy: parked 0 edits at version 0 for di
+        """,
+    )
+
+    expect run_command("parked hill")
+      == CommandResult { stdout: "di: 0 edits at version 0\nrelief 2: 2 edits at version 1\n" }
+
+    expect_run(
+      "\"relief 2\": resume; \"relief 2\": update; \"relief 2\": commit; history; parked",
+      exit_code: 1,
+      stdout: """
+        relief 2: resumed 2 edits at version 1
+        relief 2: updated to version 2: kept 1 edit, dropped 1 edit
+          wanted to insert "kiosk" between "bakery" and "well"
+          but now "bakery" is followed by "red door", not "well"
+        relief 2: committed version 3
+        version 1 by ann
+          insert "bakery" between the start and the end
+          insert "well" between "bakery" and the end
+          insert "chapel" between "well" and the end
+        version 2 by cy
+          insert "red door" between "bakery" and "well"
+        version 3 by relief 2
+          insert "fig tree" between "chapel" and the end
+        di: 0 edits at version 0
+        """,
+    )
+  })
+}
+
+test "a park for oneself is a plain park, and a bad handover exits with 2" with scenarios {
+  scenarios.run(main, autostart: false, () => {
+    expect_run(
+      "ann: begin; ann: insert well at start; ann: park for ann; parked; ann: park for bo",
+      exit_code: 2,
+      stdout: """
+        ann: began at version 0
+        ann: will insert "well" between the start and the end
+        ann: parked 1 edit at version 0
+        ann: 1 edit at version 0
+        """,
+      complaint: "this session has to begin a transaction first",
+    )
+
+    expect_run(
+      "ann: resume; ann: park bo",
+      exit_code: 2,
+      stdout: "ann: resumed 1 edit at version 0",
+      complaint: "expected park, or park for NAME",
+    )
+
+    expect_run(
+      "ann: resume; ann: park for \" bo\"",
+      exit_code: 2,
+      stdout: "ann: resumed 1 edit at version 0",
+      complaint: "a name can't be blank",
+    )
+  })
+}
+
 const parking_lost = "walk: the route's history was cut short: a change to parked work is missing\n"
 const parking = "bo: begin\nbo: insert x after a\nbo: move a at end\nbo: park\n"
 

@@ -11,6 +11,7 @@ pub type Action =
   | request(Request)
   | show
   | park
+  | hand_over(relief: Text)
   | resume
   | update
   | commit
@@ -23,6 +24,7 @@ pub table SyntaxError | message: Str {
   bad_line            | "expected show, history, labels, parked, relabel, or a session's name and a colon"
   bad_action          | "expected begin, insert, move, reverse, remove, show, park, resume, update, commit or abort"
   bad_begin           | "expected begin, or begin at VERSION"
+  bad_park            | "expected park, or park for NAME"
   bad_version         | "a version is a whole number, from 0"
   bad_insert          | "expected insert STOP PLACE"
   bad_move            | "expected move STOP PLACE, or move STOP through STOP PLACE"
@@ -45,7 +47,7 @@ pub fn parse(bytes: [u8]) -> Line {
     ["relabel"] => :relabel
     [first, ..] => {
       name = first.strip_suffix(":") else fail SyntaxError.bad_line
-      :session(parse_new_name(name), parse_action(words[1..]))
+      :session(parse_new_name(name), parse_action(name, words[1..]))
     }
   }
 }
@@ -77,13 +79,15 @@ fn mask_joined_hashes(line: Str) -> Text {
   masked
 }
 
-fn parse_action(words: [Text]) -> Action {
+fn parse_action(session: Str, words: [Text]) -> Action {
   match words {
     ["begin"] => :begin(none)
     ["begin", "at", version] => :begin(parse_version(version))
     ["begin", ..] => fail SyntaxError.bad_begin
     ["show"] => :show
     ["park"] => :park
+    ["park", "for", name] => if name == session { :park } else { :hand_over(parse_new_name(name)) }
+    ["park", ..] => fail SyntaxError.bad_park
     ["resume"] => :resume
     ["update"] => :update
     ["commit"] => :commit

@@ -17,12 +17,23 @@ test "a stop can be named like a keyword" {
     == by_ann(:move("through", "through", :between("end", "at")))
 }
 
+test "a park is a handover only if it's for another session" {
+  expect parse(each("ann: park", "ann: park for ann", `"ann": park for 'ann'`))
+    == :session("ann", :park)
+
+  relief = each("bo", "Ann", "for", "relief 2")
+  expect parse("ann: park for '{relief}'") == :session("ann", :hand_over(relief))
+}
+
 test "mistakes" {
   expect parse([255]) fails :not_utf8
   expect parse("ann: remove Joe's") fails :open_quote
   expect parse("ann begin") fails :bad_line
   expect parse(each("ann:", "ann: jump", "ann: commit now")) fails :bad_action
   expect parse("ann: begin 3") fails :bad_begin
+  expect parse(
+    "ann: park {each("bo", "for", "to bo", "for relief 2", "for ann now")}"
+  ) fails :bad_park
   expect parse(each("show -1", "show x", "show 99999999999999999999")) fails :bad_version
   expect parse("ann: insert") fails :bad_insert
   expect parse("ann: move") fails :bad_move
@@ -86,6 +97,7 @@ test "a new name is accepted just when what shows of it begins and ends with ink
   (line, meaning) = each(
     ("ann: insert '{name}' at end", by_ann(:insert(name, :end))),
     ("'{name}': commit", :session(name, :commit)),
+    ("ann: park for '{name}'", :session("ann", :hand_over(name))),
   )
 
   if shown.first() == :ink and shown.last() == :ink {
@@ -131,6 +143,7 @@ test "what follows a step is dropped only after a # that stands alone" (rest: Li
   step = each(
     "show",
     "ann: begin",
+    "ann: park for relief",
     "ann: remove flat",
     "ann: insert flat#4 after 'flat #2'",
     `ann: move "the \" #1" before flat\ #5`,

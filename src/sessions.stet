@@ -142,6 +142,10 @@ fn act(edit store: Store, session: Text, action: Action) -> Reply {
       store.park(session)
       "parked {wording.work(store.parked[session])}\n"
     }
+    :hand_over(relief) => {
+      store.hand_over(session, relief)
+      "parked {wording.work(store.parked[relief])} for {relief}\n"
+    }
     :resume => {
       store.resume(session)
       "resumed {wording.work(store.parked[session])}\n"

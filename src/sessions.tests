@@ -186,6 +186,42 @@ test "parked work is listed in the byte order of its sessions' names" {
     == ["Z", "a", "a10", "a2", "z", "é"].map(name => "{name}: 0 edits at version 0\n").join("")
 }
 
+test "a handover judges no edit, and leaves its session with nothing" {
+  var store = store_of("a b")
+  _ = run(edit store, "ann: begin; {each("", "ann: park; ann: resume")}; ann: insert x after a")
+  _ = run(edit store, "cy: begin; cy: remove a; cy: commit")
+  expect run_line(edit store, "ann: park for bo")
+    == Reply { text: "ann: parked 1 edit at version 1 for bo\n" }
+  expect unfinished(store) == Reply {}
+  expect run(edit store, "parked; ann: begin; bo: resume; bo: show") == """
+    bo: 1 edit at version 1
+    ann: began at version 2
+    bo: resumed 1 edit at version 1
+    bo: version 1 with 1 edit: 3 stops
+      1. a
+      2. x
+      3. b
+
+    """
+}
+
+test "a handover to a session that has work of its own is a mistake, and changes nothing" {
+  (lines, reason) = each(
+    ("", "has a transaction open"),
+    ("bo: remove b", "has a transaction open"),
+    ("bo: park", "already has parked work"),
+    ("bo: remove b; bo: park; bo: resume", "already has parked work"),
+    ("bo: abort; cy: begin; cy: park for bo", "already has parked work"),
+  )
+  var store = store_of("a b")
+  _ = run(edit store, "ann: begin; ann: park; ann: resume; ann: remove a; bo: begin; {lines}")
+  before = copy store
+  expect run(edit store, "ann: park for bo") fails Mistake(e)
+    and e.message == "bo {reason}, so nothing was handed over"
+  expect store.parked == before.parked and store.unsaved == before.unsaved
+  for name, draft in before.open { expect store.open[name].changes == draft.changes }
+}
+
 table Slip | line: Str                            | message: Str {
   syntax   | "ann: remove"                        | "expected remove STOP"
   missing  | "ann: remove z"                      | `"z" isn't on the route`
@@ -198,6 +234,8 @@ table Slip | line: Str                            | message: Str {
   update   | "bo: update"                         | "this session has to begin a transaction first"
   park     | "bo: park"                           | "this session has to begin a transaction first"
   reparked | "ann: park; ann: park"               | "this session has to begin a transaction first"
+  handover | "bo: park for ann"                   | "this session has to begin a transaction first"
+  put_away | "ann: park; ann: park for bo"        | "this session has to begin a transaction first"
   closed   | "ann: park; ann: abort"              | "this session has to begin a transaction first"
   resume   | "ann: resume"                        | "this session has already begun a transaction"
   resumed  | "ann: park; ann: resume; ann: begin" | "this session has already begun a transaction"

@@ -51,6 +51,8 @@ pub type Misuse =
   | not_open
   | has_parked_work
   | nothing_parked
+  | relief_has_parked_work(relief: Text)
+  | relief_is_open(relief: Text)
   | no_such_version(asked: Size, latest: Size)
 
 // Parked work that doesn't apply to its own snapshot, which only a damaged log can hold.
@@ -168,10 +170,26 @@ pub fn Store.park(edit self, session: Text) {
 
   claim @history == old @history and spares_other_sessions(old self, self, session)
 
+  @park_as(session, owner: session)
+}
+
+// Closes a session's transaction, parks it for its relief, and ends what the session had parked.
+pub fn Store.hand_over(edit self, session: Text, relief: Text) {
+  if not @open.has(session) { fail Misuse.not_open }
+  if @parked.has(relief) { fail Misuse.relief_has_parked_work(relief) }
+
+  // The end of the relief's own transaction would take the parked work with it.
+  if @open.has(relief) { fail Misuse.relief_is_open(relief) }
+
+  @park_as(session, owner: relief)
+  @end_parked(session)
+}
+
+fn Store.park_as(edit self, session: Text, owner: Text) {
   draft = @open.swap_remove(session) else fail Misuse.not_open
   work = Parked { base: draft.base, changes: draft.changes }
   @spare.push(draft)
-  @perform(:park(session, work)) catch _ { never }
+  @perform(:park(owner, work)) catch _ { never }
 }
 
 // Parked edits are checked here and not as they're loaded, so only their own session pays for

@@ -74,6 +74,9 @@ pub fn misuse(reason: Misuse) -> Text {
     :not_open => "this session has to begin a transaction first"
     :has_parked_work => "this session has parked work, so it has to resume"
     :nothing_parked => "this session has nothing parked"
+    :relief_has_parked_work(relief) =>
+      "{relief} already has parked work, so nothing was handed over"
+    :relief_is_open(relief) => "{relief} has a transaction open, so nothing was handed over"
     :no_such_version(asked, latest) => "there is no version {asked}: the latest is {latest}"
   }
 }

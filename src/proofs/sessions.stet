@@ -13,6 +13,8 @@ pub spec fn can_act(store: Store, name: Text, action: Action) -> Bool {
     :request(request) => store.open.get(name) is some(draft) and any change: Edit {
       asks_for(request, change) and holds(draft.route.order(), change)
     }
+    :hand_over(relief) =>
+      store.open.has(name) and not store.open.has(relief) and not store.parked.has(relief)
     :show | :park | :update | :commit | :abort => store.open.has(name)
   }
 }
