@@ -29,8 +29,9 @@ type Want = stop(Text) | free_name(Text) | neighbors(Pair)
 
 data Obstacle { want: Want, finding: Text }
 
-// How often a trial met the cases that need crowding. This has no say in what the model expects.
+// How often a trial met the rarer cases. This has no say in what the model expects.
 data Tally {
+  handovers: Int = 0,
   commits_out_of_labels: Int = 0,
 
   // Edits that committed though a stop that they relied on had been relabeled, by their kind.
@@ -267,6 +268,23 @@ fn Trial.park(edit self, name: Text, session: Session) {
   @parked[name] = session
 }
 
+// The other session may be this one, or have work that mustn't be lost.
+fn Trial.park_for(edit self, name: Text, session: Session, other: Text) {
+  line = "{name}: park for {other}"
+  if other == name {
+    expect @say(line) == "{name}: parked {session.summary()}"
+    @parked[name] = session
+  } else if @parked.has(other) or @open.has(other) {
+    expect @say(line) fails sessions.Mistake(_)
+    @open[name] = session
+  } else {
+    expect @say(line) == "{name}: parked {session.summary().trim_end()} for {other}\n"
+    @parked.swap_remove(name)
+    @parked[other] = session
+    @met.handovers += 1
+  }
+}
+
 fn Trial.resume(edit self, name: Text) {
   session = @parked[name]
   expect @say("{name}: resume") == "{name}: resumed {session.summary()}"
@@ -356,7 +374,7 @@ fn Trial.take_turn(edit self, name: Text) {
   }
 
   expect @shown("{name}: show") == session.walk
-  match @dice.below(18) {
+  match @dice.below(20) {
     0 => {
       _ = @say("{name}: abort")
       @parked.swap_remove(name)
@@ -371,6 +389,7 @@ fn Trial.take_turn(edit self, name: Text) {
       @open[name] = session
     }
     8 | 9 => @park(name, session)
+    10 | 11 => @park_for(name, session, "carrier{@dice.below(3)}")
     else => {
       request = session.improvise(edit @dice)
       @ask(name, session, request)
@@ -429,4 +448,8 @@ test "a crowded trial does run out of labels, and relabels under moves and rever
   met = run_trial(each(1, 2, 3), is_crowded: true, turns: 1500).met
   expect met.commits_out_of_labels > 0
   for kind in ["insert", "move", "reverse"] { expect met.relabeled_under.has(kind) }
+}
+
+test "a trial does find carriers who are free to take work over" {
+  expect run_trial(each(1, 2, 3), is_crowded: false, turns: 1500).met.handovers > 0
 }
