@@ -907,10 +907,11 @@ fn end_of_entries() -> Int {
 }
 
 // What a second run does with the work that `parking` left.
-table Sequel  | lines: Str                             | listing: Str {
-  parks_again | "bo: resume\nbo: remove b\nbo: park\n" | "bo: 3 edits at version 1\n"
-  aborts      | "bo: resume\nbo: abort\n"              | ""
-  commits     | "bo: resume\nbo: commit\n"             | ""
+table Sequel  | lines: Str                                    | listing: Str {
+  parks_again | "bo: resume\nbo: remove b\nbo: park\n"        | "bo: 3 edits at version 1\n"
+  hands_over  | "bo: resume\nbo: remove b\nbo: park for cy\n" | "cy: 3 edits at version 1\n"
+  aborts      | "bo: resume\nbo: abort\n"                     | ""
+  commits     | "bo: resume\nbo: commit\n"                    | ""
 }
 
 test "a cut that loses a park or its end is refused until README.md's step" with scenarios {
@@ -970,7 +971,7 @@ test "a change to parked work that can't be saved isn't reported, and exits with
     process = start_command("run hill")
     wait(1s)
     set_disk_fault(:full)
-    process.type_text("bo: resume\nbo: {each("park", "abort", "commit")}\n")
+    process.type_text("bo: resume\nbo: {each("park", "park for cy", "abort", "commit")}\n")
     expect process.wait_for_exit(1m) == 3
     expect process.stdout() == "bo: resumed 0 edits at version 1\n"
     expect process.stderr().contains("walk: the change to parked work wasn't saved")
@@ -1026,6 +1027,44 @@ test "whatever fails in a folder's first park, all that was reported stays prote
 
     cut_into_commit("ann")
     expect_refusal(run_command("show hill"), "version 1 is missing")
+  })
+}
+
+test "whatever fails, work that was never parked is handed over whole or not at all"
+    with scenarios {
+  with_route(() => {
+    outcome = simulate(() => run(parking.replace("park", "park for cy")))
+    if each(false, true) { power_loss() }
+
+    listing = run_command("parked hill")
+    expect listing.exit_code == 0
+    if listing.stdout == "" and not outcome.stdout.contains("parked") { return }
+
+    expect listing.stdout == "cy: 2 edits at version 1\n"
+    expect run("cy: resume; cy: show").stdout.ends_with("3 stops\n  1. x\n  2. b\n  3. a\n")
+  })
+}
+
+test "a handover never replaces what an earlier run parked" with scenarios {
+  with_route(() => {
+    expect run("{parking} cy: begin at 0; cy: insert y at end; cy: park").exit_code == 0
+    files = files_in("hill")
+    expect run("bo: resume; bo: park for cy; parked") == CommandResult {
+      exit_code: 2,
+      stdout: "bo: resumed 2 edits at version 1\n",
+      stderr: "walk: line 2: cy already has parked work, so nothing was handed over\n",
+    }
+
+    expect files_in("hill") == files
+  })
+}
+
+test "a reader never sees half of a handover" with scenarios {
+  (first, second) = each(("parked hill", "run hill"), ("run hill", "parked hill"))
+  script = Sequel.hands_over.lines
+  with_route(() => {
+    expect run(parking).exit_code == 0
+    check_concurrent(first, second, ["parked hill"], first_input: script, second_input: script)
   })
 }
 

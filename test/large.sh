@@ -40,6 +40,11 @@ awk -v stops=$stops 'BEGIN {
 }' | "$PROGRAM" run hill > out
 [ "$("$PROGRAM" parked hill)" = "ann: 100,000 edits at version $((stops / 1000 + 501))" ]
 
+# It's handed over, and in another run handed back.
+printf 'ann: resume\nann: park for cy\n' | "$PROGRAM" run hill > out
+[ "$("$PROGRAM" parked hill)" = "cy: 100,000 edits at version $((stops / 1000 + 501))" ]
+printf 'cy: resume\ncy: park for ann\n' | "$PROGRAM" run hill > out
+
 code=0
 printf 'ann: resume\nann: update\nann: commit\n' | "$PROGRAM" run hill > out || code=$?
 [ $code = 1 ]
