@@ -4,7 +4,7 @@ import ./drafts { Commit, Parked }
 import ./edits { Conflict, Edit, all_hold, holds, kept }
 import ./requests { BadRequest, asks_for }
 import ./script { Action, Query, SyntaxError }
-import ./store { DamagedWork, Misuse, Refusal, Store, spares_other_sessions }
+import ./store { DamagedWork, Misuse, Refusal, Store, spares_all_but_relief, spares_other_sessions }
 import ./wording
 
 part proofs/sessions
@@ -19,12 +19,17 @@ pub fn run_line(edit store: Store, line: [u8]) -> Reply {
   claim store.saved == (old store).saved and (old store).history.is_prefix_of(store.history)
   claim store.has_counted_parking_since(old store)
 
-  // A session's line does just what it says, and touches no other session's work. No other line
-  // touches anyone's, or makes a version.
+  // A session's line does just what it says, and touches no work that another session has. No other
+  // line touches anyone's, or makes a version.
   claim if script.parse(line) fails _ { fails }
   claim if script.parse(line) returns :session(name, action) {
     succeeds == can_act(old store, name, action)
-      and spares_other_sessions(old store, store, name)
+      and disturbs_nobody(old store, store, name)
+      and if succeeds and action is :hand_over(relief) {
+        spares_all_but_relief(old store, store, name, relief)
+      } else {
+        spares_other_sessions(old store, store, name)
+      }
       and if succeeds {
         is_open_as_asked(old store, store, name, action, result.lost_work)
           and is_parked_as_asked(old store, store, name, action, result.lost_work)
@@ -102,7 +107,13 @@ fn act(edit store: Store, session: Text, action: Action) -> Reply {
   claim store.saved == (old store).saved and (old store).history.is_prefix_of(store.history)
   claim store.has_counted_parking_since(old store)
   claim succeeds == can_act(old store, session, action)
-  claim spares_other_sessions(old store, store, session)
+  claim disturbs_nobody(old store, store, session)
+  claim if succeeds and action is :hand_over(relief) {
+    spares_all_but_relief(old store, store, session, relief)
+  } else {
+    spares_other_sessions(old store, store, session)
+  }
+
   claim if succeeds {
     is_open_as_asked(old store, store, session, action, result.lost_work)
   }

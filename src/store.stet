@@ -104,6 +104,15 @@ pub spec fn spares_other_sessions(was: Store, now: Store, session: Text) -> Bool
   }
 }
 
+// True if all that has changed for other sessions is the relief's parked work.
+pub spec fn spares_all_but_relief(was: Store, now: Store, session: Text, relief: Text) -> Bool {
+  every other: Text {
+    other == session
+      or (identical(now.open.get(other), was.open.get(other))
+        and (other == relief or now.parked.get(other) == was.parked.get(other)))
+  }
+}
+
 pub fn Store.new() -> Store { Store { head: Route.new() } }
 
 pub fn Store.version(self) -> Size { @history.size }
@@ -175,12 +184,27 @@ pub fn Store.park(edit self, session: Text) {
 
 // Closes a session's transaction, parks it for its relief, and ends what the session had parked.
 pub fn Store.hand_over(edit self, session: Text, relief: Text) {
+  claim succeeds
+    == ((old @open).has(session) and not (old @open).has(relief) and not (old @parked).has(relief))
+  claim if fails { identical(self, old self) }
+  claim @has_counted_parking_since(old self)
+  claim if succeeds { not @open.has(session) and not @parked.has(session) }
+  claim if succeeds and (old @open).get(session) is some(was) {
+    @parked.get(relief) is some(now)
+      and now.base == was.base
+      and now.changes == was.changes
+      and now.fits(@history)
+  }
+
+  claim @history == old @history and spares_all_but_relief(old self, self, session, relief)
+
   if not @open.has(session) { fail Misuse.not_open }
   if @parked.has(relief) { fail Misuse.relief_has_parked_work(relief) }
 
   // The end of the relief's own transaction would take the parked work with it.
   if @open.has(relief) { fail Misuse.relief_is_open(relief) }
 
+  // Both records go into the next save's one entry, so no crash can come between them.
   @park_as(session, owner: relief)
   @end_parked(session)
 }

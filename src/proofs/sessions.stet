@@ -28,7 +28,7 @@ pub spec fn is_open_as_asked(
   lost_work: Bool,
 ) -> Bool {
   opaque
-  if action is :commit | :abort | :park { return not now.open.has(name) }
+  if action is :commit | :abort | :park | :hand_over(_) { return not now.open.has(name) }
 
   draft = now.open.get(name) else return false
   match action {
@@ -52,7 +52,7 @@ pub spec fn is_open_as_asked(
   }
 }
 
-// A session's parked work changes only by a park, an abort or a commit that isn't refused.
+// Parked work changes only by a park, a handover, an abort or a commit that isn't refused.
 pub spec fn is_parked_as_asked(
   was: Store,
   now: Store,
@@ -62,14 +62,32 @@ pub spec fn is_parked_as_asked(
 ) -> Bool {
   opaque
   match action {
-    :park => was.open.get(name) is some(closed)
-      and now.parked.get(name) is some(work)
-      and work.base == closed.base
-      and work.changes == closed.changes
-      and work.fits(now.history)
+    :park => is_parked_whole(was, now, name, owner: name)
+    :hand_over(relief) =>
+      is_parked_whole(was, now, name, owner: relief) and not now.parked.has(name)
     :abort => not now.parked.has(name)
     :commit if not lost_work => not now.parked.has(name)
     else => now.parked.get(name) == was.parked.get(name)
+  }
+}
+
+// True if the owner's parked work is the transaction that the session had open, and can be resumed.
+pub spec fn is_parked_whole(was: Store, now: Store, name: Text, owner: Text) -> Bool {
+  was.open.get(name) is some(closed)
+    and now.parked.get(owner) is some(work)
+    and work.base == closed.base
+    and work.changes == closed.changes
+    and work.fits(now.history)
+}
+
+// True if each other session that had any work, open or parked, has just what it had.
+pub spec fn disturbs_nobody(was: Store, now: Store, name: Text) -> Bool {
+  opaque
+  every other: Text {
+    if other != name and (was.open.has(other) or was.parked.has(other)) {
+      identical(now.open.get(other), was.open.get(other))
+        and now.parked.get(other) == was.parked.get(other)
+    }
   }
 }
 
