@@ -53,6 +53,7 @@ Each line is one step. Words are quoted as in a shell.
 | `NAME: remove STOP` | Takes a stop off the route |
 | `NAME: show` | Prints the session's snapshot, with its own edits |
 | `NAME: park` | Saves the transaction in the folder, and closes it |
+| `NAME: park for OTHER` | Closes the transaction, and saves it as session OTHER's parked work |
 | `NAME: resume` | Reopens the parked transaction, in this run or a later one |
 | `NAME: update` | Moves the transaction onto the latest version, and drops the edits that no longer hold |
 | `NAME: commit`, `NAME: abort` | Ends the transaction |
@@ -74,9 +75,14 @@ neighbors.
 
 ## Parking and updating
 
-Parked work stays in the folder, even while it's resumed, until its session parks again, aborts,
-commits a version or has nothing to commit. Until then the session has to `resume`, and can't
-`begin`. A refused commit, a mistake or the script's end leaves what was last parked.
+Parked work stays in the folder, even while it's resumed, until its session parks again, hands it
+over, aborts, commits a version or has nothing to commit. Until then the session has to `resume`, and
+can't `begin`. A refused commit, a mistake or the script's end leaves what was last parked.
+
+`ann: park for bo` hands Ann's transaction over, with its snapshot and edits, and she can begin again.
+It's then Bo's parked work, and whoever commits it is its author. If Bo has parked work or an open
+transaction, the line is a mistake, so Bo has to finish that first. `ann: park for ann` is a plain
+park.
 
 `update` judges each edit in turn, on the latest route with the edits kept so far. It never gives an
 edit other neighbors, and it says why it dropped each one:
@@ -141,8 +147,8 @@ These are proved, for every call that returns.
 
 **Transactions**
 - A session can begin whenever it has no transaction or parked work, and the version exists. A
-  commit, an abort or a park ends its transaction, even if the commit is refused. No line but a
-  commit makes a version, and that holds only its own transaction's edits.
+  commit, an abort, a park or a handover ends its transaction, even if the commit is refused. No line
+  but a commit makes a version, and that holds only its own transaction's edits.
 - Only a session's own lines can change or end its transaction.
 - A transaction commits, whole, only if the neighbors that each of its edits names still hold. It's
   refused only if some don't, or a stop that it inserts is already there. Labels have no say in that.
@@ -154,7 +160,11 @@ These are proved, for every call that returns.
 **Parking and updating**
 - A park keeps the transaction's snapshot and edits, and a resume gives back just those. No later
   commit can stop that work from being resumed.
-- Parked work changes only when its own session parks, aborts or has a commit that isn't refused.
+- Parked work changes only when its own session parks, hands over, aborts or has a commit that isn't
+  refused.
+- An open transaction can be handed over just when the other session has no work, open or parked. It
+  arrives with its snapshot and edits, and can be resumed. The giver is left with nothing parked, and
+  no third session is touched.
 - An update keeps just the edits that hold on the latest route with those kept before them, in order
   and unchanged. What's left can be committed, and if all of it could have been, nothing is dropped.
 - Each dropped edit is handed over to be printed, in order, with something that it relied on and that
@@ -164,6 +174,7 @@ These are proved, for every call that returns.
 - A store's records replay and give the same history and parked work. If only the earlier ones are
   left, they replay too, and give the earlier versions. One record both commits work and unparks it.
 - Each save hands the log all the unsaved records as one entry, which reads back as those records.
+  So a handover's two halves are never saved apart.
 - A run prints no reply until the log has accepted every version and the parked work as it stands,
   and none after a save has failed.
 - A save writes its counts only after the log has accepted its entry, and succeeds only once they've
@@ -185,7 +196,7 @@ The rest is only tested:
 
 - That the log keeps an entry whole or not at all, and that loading gives back each one that it
   accepted. The tests simulate kills, power cuts and a failing disk, and kill the real program amid
-  commits that hold every kind of edit, and amid parks and their commits.
+  commits that hold every kind of edit, amid parks and their commits, and amid handovers.
 - That the counts read back as they were written, that a cut log is left as it is, and that no crash
   or reader is mistaken for a cut. The tests cut each of a folder's files at each byte of its data.
 - That two runs can't write at once, that readers and commits each get a turn, and that a version
