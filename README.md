@@ -127,7 +127,9 @@ These losses can't be noticed:
 
 ## What's proved, and what's tested
 
-These are proved, for every call that returns.
+The rules below are proved of what the engine does with a line once it's parsed, if it finishes that
+line. Reading and parsing a script are only tested. So is everything that's printed: that `show` lists
+the right stops, for example, or that a reply says what happened.
 
 **The route**
 - Every live stop appears exactly once in each snapshot. No edit loses a stop or brings one in, other
@@ -136,7 +138,7 @@ These are proved, for every call that returns.
 - A version never changes during a run. A session sees the version that it asked to begin at, with
   only its own edits.
 
-**Edits,** starting from a line as it was parsed
+**Edits**
 - A request becomes the one edit that fits its words and the session's snapshot, with the neighbors
   that the session could see. It's a mistake only if there's no such edit, or no open transaction.
 - Wherever that edit applies, it does what was asked: what's inserted or moved is at the PLACE that
@@ -149,10 +151,11 @@ These are proved, for every call that returns.
 - A session can begin whenever it has no transaction or parked work, and the version exists. A
   commit, an abort, a park or a handover ends its transaction, even if the commit is refused. No line
   but a commit makes a version, and that holds only its own transaction's edits.
-- Only a session's own lines can change or end its transaction.
+- While a run goes on, only a session's own lines can change or end its transaction. But any
+  session's mistake stops the run, and edits that weren't committed or parked end with it.
 - A transaction commits, whole, only if the neighbors that each of its edits names still hold. It's
   refused only if some don't, or a stop that it inserts is already there. Labels have no say in that.
-- A refusal holds the first edit that doesn't apply, and names a stop or two neighbors that this edit
+- A refusal gives the first edit that doesn't apply, and names a stop or two neighbors that this edit
   relied on. What it says of them is true of the latest route, and wasn't of the session's snapshot.
 - The cause of a conflict is always found. It's the latest edit that brought the conflict about, and
   was committed after the session's snapshot.
@@ -160,26 +163,27 @@ These are proved, for every call that returns.
 **Parking and updating**
 - A park keeps the transaction's snapshot and edits, and a resume gives back just those. No later
   commit can stop that work from being resumed.
-- Parked work changes only when its own session parks, hands over, aborts or has a commit that isn't
-  refused.
+- Once work is parked, it changes only when its own session parks, hands over, aborts or has a commit
+  that isn't refused.
 - An open transaction can be handed over just when the other session has no work, open or parked. It
   arrives with its snapshot and edits, and can be resumed. The giver is left with nothing parked, and
   no third session is touched.
 - An update keeps just the edits that hold on the latest route with those kept before them, in order
   and unchanged. What's left can be committed, and if all of it could have been, nothing is dropped.
-- Each dropped edit is handed over to be printed, in order, with something that it relied on and that
-  the route it was judged on doesn't have.
+- An update lists each edit that it drops, in order, with a true reason why it no longer holds. That
+  the list is then printed is only tested.
 
 **Saving,** as far as the calls to the write-ahead log, which is from Stet's library
-- A store's records replay and give the same history and parked work. If only the earlier ones are
-  left, they replay too, and give the earlier versions. One record both commits work and unparks it.
-- Each save hands the log all the unsaved records as one entry, which reads back as those records.
-  So a handover's two halves are never saved apart.
+- Replaying what was saved gives the same history and parked work. If only its earlier part is left,
+  that gives the earlier versions.
+- Each save gives the log all that's unsaved as one entry, which reads back unchanged. So a commit or
+  a handover is never saved apart from the end of the parked work that it came from.
 - A run prints no reply until the log has accepted every version and the parked work as it stands,
   and none after a save has failed.
-- A save writes its counts only after the log has accepted its entry, and succeeds only once they've
-  been written and synced.
-- A folder never opens with fewer versions or changes to parked work than the counts read from it.
+- A save updates the counts in route.tally only after the log has accepted its entry, and succeeds
+  only once that file is written and synced.
+- A folder never opens with fewer versions or changes to parked work than the counts read from
+  route.tally. That those are the right counts is only tested.
 
 **Panics.** The engine's own code has no index out of range, overflow or other panic, short of
 running out of memory or filling a list or a map. That leaves out the libraries that it calls, and
@@ -197,12 +201,12 @@ The rest is only tested:
 - That the log keeps an entry whole or not at all, and that loading gives back each one that it
   accepted. The tests simulate kills, power cuts and a failing disk, and kill the real program amid
   commits that hold every kind of edit, amid parks and their commits, and amid handovers.
-- That the counts read back as they were written, that a cut log is left as it is, and that no crash
-  or reader is mistaken for a cut. The tests cut each of a folder's files at each byte of its data.
+- That a cut log is noticed and left as it is, and that no crash or reader is mistaken for a cut. The
+  tests cut each of a folder's files at each byte of its data.
 - That two runs can't write at once, that readers and commits each get a turn, and that a version
   that a reader has shown stays in the history. NOTES.md has the exceptions.
-- Parsing a line, picking the version that `show` prints, listing parked work, finding what's
-  unfinished at a script's end, all the wording, and the exit codes.
+- Reading and parsing a script, picking the version that `show` prints, listing parked work, finding
+  what's unfinished at a script's end, all that's printed, and the exit codes.
   Interleaved sessions are compared with a slow model that has no labels, down to the words of each
   edit and each conflict. Some of those trials crowd the labels until they run out.
 - That background relabeling relieves crowding, and that replaying gives the same labels.
