@@ -97,10 +97,14 @@ Once anything has been parked in a folder, a `walk` from before there was parkin
 
 ## Backups
 
-Copy the whole folder while no `run` is using it, and check that the copy has the same history:
+While no `run` is using the route, copy its folder to a new one, check that the copy has the same
+bytes, and check that it opens:
 
-    cp -Rp hill backup && sync
-    walk history hill > expected && walk history backup | cmp - expected
+    mkdir backup && cp -RLp hill/. backup && sync && diff -r hill backup && walk parked backup
+
+That lists the backup's parked work, if it has any, and exits with 0. If a step fails, it says why,
+and you have no new backup. The steps refuse a destination that exists, so give each backup a new
+name, and remove an earlier one only after they've passed.
 
 The history is in route.0 or route.1, along with parked work. Each commit and each change to parked
 work is counted in route.tally before it's reported. If the history has been cut short of those

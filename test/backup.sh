@@ -29,10 +29,10 @@ make_route() {
 # Everything in a folder, with links followed.
 contents_of() { find -L "$1" -type f -exec cksum {} + 2> /dev/null | sort; }
 
-state_of() { printf 'history\nparked\nbo: resume\nbo: show\n' | walk run "$1" 2>&1 || :; }
+state_of() { printf 'history\nparked\nbo: resume\nbo: show\n' | walk run "$1"; }
 
+# Turns the route in "real" into the source, "hill".
 set_up_source() {
-  make_route real
   case $1 in
     folder) mv real hill ;;
     link) ln -s real hill ;;
@@ -72,25 +72,26 @@ set_up_copy() {
 try() (
   mkdir "$1.$2.$3"
   cd "$1.$2.$3"
+  make_route real
+  park_for real cy
+  expected=$(state_of real)
   set_up_source "$1"
-  case $1 in folder | link | link_to_link) park_for hill cy ;; esac
   set_up_destination "$2"
   set_up_copy "$3"
   source=$(contents_of hill)
   earlier=$(contents_of backup)
 
-  if follow_steps; then
-    [ "$(contents_of hill)" = "$source" ] || fail "$*: the steps changed the route"
-    expected=$(state_of hill)
+  code=0
+  follow_steps || code=$?
+  [ "$(contents_of hill)" = "$source" ] || fail "$*: the steps changed the route"
+  if [ $code = 0 ]; then
     rm -rf hill real other
-    walk show backup 2>&1 | grep -qx '  1. well' || fail "$*: the backup has no version 1"
     [ "$(state_of backup)" = "$expected" ] || fail "$*: the backup differs from the route"
   else
     case $* in folder\ free\ whole | link\ free\ whole | link_to_link\ free\ whole)
       fail "$*: the steps failed: $(cat said)" ;;
     esac
     [ -s said ] || fail "$*: the steps failed without a word"
-    [ "$(contents_of hill)" = "$source" ] || fail "$*: the steps changed the route"
     [ "$2" = free ] || [ "$(contents_of backup)" = "$earlier" ] || fail "$*: the backup was spoiled"
   fi
 )
