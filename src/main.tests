@@ -1059,6 +1059,68 @@ test "a handover never replaces what an earlier run parked" with scenarios {
   })
 }
 
+test "a refused handover parks the giver's edits, and then stops the script" with scenarios {
+  scenarios.run(main, autostart: false, () => {
+    expect_run(
+      """
+        ann: begin; ann: insert well at end; ann: commit; bo: begin; bo: insert gate at start
+        bo: park; ann: begin; ann: insert kiosk at end; ann: park for bo; show
+        """,
+      exit_code: 2,
+      stdout: """
+        ann: began at version 0
+        ann: will insert "well" between the start and the end
+        ann: committed version 1
+        bo: began at version 1
+        bo: will insert "gate" between the start and "well"
+        bo: parked 1 edit at version 1
+        ann: began at version 1
+        ann: will insert "kiosk" between "well" and the end
+        ann: parked 1 edit at version 1
+        """,
+      complaint: "line 9: bo already has parked work, so nothing was handed over",
+    )
+
+    expect_run(
+      "parked; cy: begin; cy: remove well; ann: resume; ann: insert mill at end; ann: park for cy",
+      exit_code: 2,
+      stdout: """
+        ann: 1 edit at version 1
+        bo: 1 edit at version 1
+        cy: began at version 1
+        cy: will remove "well" from between the start and the end
+        ann: resumed 1 edit at version 1
+        ann: will insert "mill" between "kiosk" and the end
+        ann: parked 2 edits at version 1
+        """,
+      complaint: "line 6: cy has a transaction open, so nothing was handed over",
+    )
+
+    expect_run(
+      """
+        parked; bo: resume; bo: commit; ann: resume; ann: park for bo; bo: resume; bo: commit
+        parked; show
+        """,
+      exit_code: 0,
+      stdout: """
+        ann: 2 edits at version 1
+        bo: 1 edit at version 1
+        bo: resumed 1 edit at version 1
+        bo: committed version 2
+        ann: resumed 2 edits at version 1
+        ann: parked 2 edits at version 1 for bo
+        bo: resumed 2 edits at version 1
+        bo: committed version 3
+        version 3: 4 stops
+          1. gate
+          2. well
+          3. kiosk
+          4. mill
+        """,
+    )
+  })
+}
+
 test "a reader never sees half of a handover" with scenarios {
   (first, second) = each(("parked hill", "run hill"), ("run hill", "parked hill"))
   script = Sequel.hands_over.lines
