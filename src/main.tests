@@ -1121,6 +1121,29 @@ test "a refused handover parks the giver's edits, and then stops the script" wit
   })
 }
 
+test "whatever fails, a refused handover parks whole or not at all, and spares the relief"
+    with scenarios {
+  set_time_limit(120s)
+  is_relief_open = each(false, true)
+  script = "{if is_relief_open { "cy: begin\n" } else { "" }}{Sequel.hands_over.lines}"
+  relief_work = if is_relief_open { "" } else { "cy: 0 edits at version 1\n" }
+  with_route(() => {
+    expect run(parking).exit_code == 0
+    if not is_relief_open { expect run("cy: begin; cy: park").exit_code == 0 }
+
+    outcome = simulate(() => run(script))
+    power_loss()
+
+    found = run_command("parked hill").stdout
+    before = "bo: 2 edits at version 1\n{relief_work}"
+    after = "bo: 3 edits at version 1\n{relief_work}"
+    expect found == before or found == after
+    if outcome.stdout.contains("bo: parked") { expect found == after }
+    if outcome.stderr.contains("nothing was handed over") { expect found == after }
+    if outcome.stderr.contains("wasn't saved") { expect found == before and outcome.exit_code == 3 }
+  })
+}
+
 test "a reader never sees half of a handover" with scenarios {
   (first, second) = each(("parked hill", "run hill"), ("run hill", "parked hill"))
   script = Sequel.hands_over.lines

@@ -43,6 +43,15 @@ pub fn run_line(edit store: Store, line: [u8]) -> Reply {
       and identical(store.parked, (old store).parked)
   }
 
+  // Whatever comes of a handover, the giver's edits are parked for one of the two, and so outlast
+  // the run.
+  claim if script.parse(line) returns :session(name, :hand_over(relief))
+      and (old store).open.has(name) {
+    succeeds
+      and (is_parked_whole(old store, store, name, owner: relief)
+        or is_parked_whole(old store, store, name, owner: name))
+  }
+
   dispatch(edit store, line) catch failure {
     message: Text = match failure {
       SyntaxError(reason) => reason.message
