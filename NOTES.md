@@ -1,10 +1,7 @@
 # Notes
 
 ## Open questions about the spec
-- **Can work be handed to a session that has work of its own?** The ticket says that OTHER is any
-  session, but a session has room for only one piece of work. Taken as no, since rule 10 comes first.
-  A handover would replace what OTHER has parked. If OTHER has a transaction open, even an empty one,
-  its next park, abort or commit would wipe out the handed work unseen. So both are mistakes.
+None.
 
 ## Rules that must always hold
 1. Every live stop appears exactly once in each snapshot, even after a kill.
@@ -29,6 +26,9 @@
 14. Work that's handed over arrives edit for edit, with its snapshot.
 15. After a kill or a power cut, a handover has happened whole or not at all, and one that was
     reported has happened.
+16. A handover that's refused because the relief has work loses none of the giver's edits, and changes
+    nobody else's parked work.
+17. A backup that passes README.md's check is a separate copy, with every version and all parked work.
 
 ## Other rules
 - Neighbors have a direction, so two stops aren't "next to each other" once their alley is reversed.
@@ -46,7 +46,7 @@
 - If a conflict was brought about more than once, the latest edit to do so is blamed.
 - A mistake, such as naming a stop that isn't in the session's snapshot, stops the script. So does a
   commit or a change to parked work that can't be saved. Earlier commits and parked work stay, and
-  open transactions are dropped.
+  open transactions are dropped. No mistake parks anything, except a handover to a relief who has work.
 - A transaction outlives its run only as it was last parked. One with no edits makes no version.
 - Parked work has to be resumed before it can be aborted, committed, updated, shown or handed over.
 - A handover with no transaction open is told to begin one, whatever the other session has. If that

@@ -77,12 +77,13 @@ neighbors.
 
 Parked work stays in the folder, even while it's resumed, until its session parks again, hands it
 over, aborts, commits a version or has nothing to commit. Until then the session has to `resume`, and
-can't `begin`. A refused commit, a mistake or the script's end leaves what was last parked.
+can't `begin`. A refused commit, the script's end or any mistake but a refused handover leaves what
+was last parked.
 
 `ann: park for bo` hands Ann's transaction over, with its snapshot and edits, and she can begin again.
 It's then Bo's parked work, and whoever commits it is its author. If Bo has parked work or an open
-transaction, the line is a mistake, so Bo has to finish that first. `ann: park for ann` is a plain
-park.
+transaction, Bo has to finish that first. Ann's transaction is then parked under her own name, just as
+by `ann: park`, and the script stops with a mistake. `ann: park for ann` is a plain park.
 
 `update` judges each edit in turn, on the latest route with the edits kept so far. It never gives an
 edit other neighbors, and it says why it dropped each one:
@@ -172,6 +173,9 @@ the right stops, for example, or that a reply says what happened.
 - An open transaction can be handed over just when the other session has no work, open or parked. It
   arrives with its snapshot and edits, and can be resumed. The giver is left with nothing parked, and
   no third session is touched.
+- If the other session has work, the transaction is parked whole for the giver, the line counts as a
+  mistake, and no other session is touched. No other mistake changes anyone's parked work. That the
+  script then stops is only tested.
 - An update keeps just the edits that hold on the latest route with those kept before them, in order
   and unchanged. What's left can be committed, and if all of it could have been, nothing is dropped.
 - An update lists each edit that it drops, in order, with a true reason why it no longer holds. That

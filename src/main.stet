@@ -100,6 +100,8 @@ fn run_script(folder: Path, take input: io.Reader) -> Exit {
     // transactions are open.
     if store.counts() != saved_counts { log.save(edit store) }
     print_reply(store, reply)
+    if reply.mistake is some(mistake) { fail BadLine { number, message: mistake.message } }
+
     lost_work = lost_work or reply.lost_work
     _ = store.relabel_next()
   }

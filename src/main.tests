@@ -967,15 +967,18 @@ test "parked work is protected in a folder that has no version" with scenarios {
 
 test "a change to parked work that can't be saved isn't reported, and exits with 3" with scenarios {
   with_route(() => {
-    expect run("bo: begin; bo: park").exit_code == 0
+    expect run("bo: begin; bo: park; di: begin; di: park").exit_code == 0
     process = start_command("run hill")
     wait(1s)
     set_disk_fault(:full)
-    process.type_text("bo: resume\nbo: {each("park", "park for cy", "abort", "commit")}\n")
+    process.type_text(
+      "bo: resume\nbo: {each("park", "park for cy", "park for di", "abort", "commit")}\n"
+    )
     expect process.wait_for_exit(1m) == 3
     expect process.stdout() == "bo: resumed 0 edits at version 1\n"
     expect process.stderr().contains("walk: the change to parked work wasn't saved")
-    expect run_command("parked hill").stdout == "bo: 0 edits at version 1\n"
+    expect run_command("parked hill").stdout
+      == "bo: 0 edits at version 1\ndi: 0 edits at version 1\n"
   })
 }
 
@@ -1048,14 +1051,15 @@ test "whatever fails, work that was never parked is handed over whole or not at 
 test "a handover never replaces what an earlier run parked" with scenarios {
   with_route(() => {
     expect run("{parking} cy: begin at 0; cy: insert y at end; cy: park").exit_code == 0
-    files = files_in("hill")
+    for (name, contents) in files_in("hill") { write_file("dale/{name}", contents) }
+    expect run_command("run dale", input: "bo: resume\nbo: park").exit_code == 0
     expect run("bo: resume; bo: park for cy; parked") == CommandResult {
       exit_code: 2,
-      stdout: "bo: resumed 2 edits at version 1\n",
+      stdout: "bo: resumed 2 edits at version 1\nbo: parked 2 edits at version 1\n",
       stderr: "walk: line 2: cy already has parked work, so nothing was handed over\n",
     }
 
-    expect files_in("hill") == files
+    expect files_in("hill") == files_in("dale")
   })
 }
 

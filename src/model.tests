@@ -119,7 +119,11 @@ fn rewired(walk: Walk, change: Change) -> Walk {
   names
 }
 
-fn Trial.say(edit self, line: Str) -> Text { sessions.run_line(edit @store, line).text }
+fn Trial.say(edit self, line: Str) -> Text {
+  reply = sessions.run_line(edit @store, line)
+  expect reply.mistake is none
+  reply.text
+}
 
 fn Trial.shown(edit self, line: Str) -> Walk {
   text = @say(line)
@@ -275,8 +279,9 @@ fn Trial.park_for(edit self, name: Text, session: Session, other: Text) {
     expect @say(line) == "{name}: parked {session.summary()}"
     @parked[name] = session
   } else if @parked.has(other) or @open.has(other) {
-    expect @say(line) fails sessions.Mistake(_)
-    @open[name] = session
+    reply = sessions.run_line(edit @store, line)
+    expect reply.text == "{name}: parked {session.summary()}" and reply.mistake is not none
+    @parked[name] = session
   } else {
     expect @say(line) == "{name}: parked {session.summary().trim_end()} for {other}\n"
     @parked.swap_remove(name)

@@ -9,8 +9,11 @@ import ./wording
 
 part proofs/sessions
 
-// `lost_work` means that edits were dropped without the script asking for that.
-pub data Reply { text: Text = "", lost_work: Bool = false }
+pub data Reply {
+  text: Text = "",
+  lost_work: Bool = false,   // Edits were dropped without the script asking for that.
+  mistake: Mistake? = none,  // This stops the script, once what the line did is saved and printed.
+}
 
 // A line that can't be carried out.
 pub data Mistake { message: Text }
@@ -25,7 +28,7 @@ pub fn run_line(edit store: Store, line: [u8]) -> Reply {
   claim if script.parse(line) returns :session(name, action) {
     succeeds == can_act(old store, name, action)
       and disturbs_nobody(old store, store, name)
-      and if succeeds and action is :hand_over(relief) {
+      and if succeeds and action is :hand_over(relief) and not has_work(old store, relief) {
         spares_all_but_relief(old store, store, name, relief)
       } else {
         spares_other_sessions(old store, store, name)
@@ -34,6 +37,7 @@ pub fn run_line(edit store: Store, line: [u8]) -> Reply {
         is_open_as_asked(old store, store, name, action, result.lost_work)
           and is_parked_as_asked(old store, store, name, action, result.lost_work)
           and is_committed_as_asked(old store, store, name, action, result.lost_work)
+          and (result.mistake is not none) == is_refused_handover(old store, action)
       } else {
         is_left_alone(old store, store, name, action)
       }
@@ -41,6 +45,7 @@ pub fn run_line(edit store: Store, line: [u8]) -> Reply {
     store.history == (old store).history
       and identical(store.open, (old store).open)
       and identical(store.parked, (old store).parked)
+      and (fails or result.mistake is none)
   }
 
   // Whatever comes of a handover, the giver's edits are parked for one of the two, and so outlast
@@ -117,7 +122,7 @@ fn act(edit store: Store, session: Text, action: Action) -> Reply {
   claim store.has_counted_parking_since(old store)
   claim succeeds == can_act(old store, session, action)
   claim disturbs_nobody(old store, store, session)
-  claim if succeeds and action is :hand_over(relief) {
+  claim if succeeds and action is :hand_over(relief) and not has_work(old store, relief) {
     spares_all_but_relief(old store, store, session, relief)
   } else {
     spares_other_sessions(old store, store, session)
@@ -133,6 +138,10 @@ fn act(edit store: Store, session: Text, action: Action) -> Reply {
 
   claim if succeeds {
     is_committed_as_asked(old store, store, session, action, result.lost_work)
+  }
+
+  claim if succeeds {
+    (result.mistake is not none) == is_refused_handover(old store, action)
   }
 
   claim if fails { is_left_alone(old store, store, session, action) }
@@ -158,12 +167,15 @@ fn act(edit store: Store, session: Text, action: Action) -> Reply {
       heading = "version {draft.base} with {draft.changes.size.with_noun("edit")}"
       wording.walk(heading, draft.route.stops())
     }
-    :park => {
-      store.park(session)
-      "parked {wording.work(store.parked[session])}\n"
-    }
+    :park => park(edit store, session)
     :hand_over(relief) => {
-      store.hand_over(session, relief)
+      store.hand_over(session, relief) catch refusal {
+        // The mistake will end the run, and with it any edits that aren't parked. If there's no
+        // transaction to hand over, the park fails for the same reason.
+        text = park(edit store, session)
+        return Reply { text, mistake: Mistake { message: wording.misuse(refusal) } }
+      }
+
       "parked {wording.work(store.parked[relief])} for {relief}\n"
     }
     :resume => {
@@ -188,6 +200,11 @@ fn act(edit store: Store, session: Text, action: Action) -> Reply {
   }
 
   Reply { text }
+}
+
+fn park(edit store: Store, session: Text) -> Text {
+  store.park(session)
+  "parked {wording.work(store.parked[session])}\n"
 }
 
 fn update(edit store: Store, session: Text) -> Reply {

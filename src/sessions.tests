@@ -205,7 +205,7 @@ test "a handover judges no edit, and leaves its session with nothing" {
     """
 }
 
-test "a handover to a session that has work of its own is a mistake, and changes nothing" {
+test "a handover to a session that has work of its own is a mistake, after a plain park" {
   (lines, reason) = each(
     ("", "has a transaction open"),
     ("bo: remove b", "has a transaction open"),
@@ -215,11 +215,21 @@ test "a handover to a session that has work of its own is a mistake, and changes
   )
   var store = store_of("a b")
   _ = run(edit store, "ann: begin; ann: park; ann: resume; ann: remove a; bo: begin; {lines}")
-  before = copy store
-  expect run(edit store, "ann: park for bo") fails Mistake(e)
-    and e.message == "bo {reason}, so nothing was handed over"
-  expect store.parked == before.parked and store.unsaved == before.unsaved
-  for name, draft in before.open { expect store.open[name].changes == draft.changes }
+  var plain = copy store
+  text = run(edit plain, "ann: park")
+  expect run_line(edit store, "ann: park for bo")
+    == Reply { text, mistake: Mistake { message: "bo {reason}, so nothing was handed over" } }
+  expect store.parked == plain.parked and store.unsaved == plain.unsaved
+  expect store.open.keys() == plain.open.keys()
+  for name, draft in plain.open { expect store.open[name].changes == draft.changes }
+}
+
+test "no other mistake in a handover parks anything" {
+  var store = store_of("a")
+  _ = run(edit store, "ann: begin; ann: remove a; bo: begin")
+  line = each("ann: park for ' bo'", "ann: park for bo now", "ann: park for #2", "cy: park for bo")
+  expect run(edit store, line) fails Mistake(_)
+  expect store.parked.is_empty()
 }
 
 table Slip | line: Str                            | message: Str {

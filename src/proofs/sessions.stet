@@ -1,7 +1,7 @@
 // What a session's line may do, in the terms that the claims use.
 part of sessions
 
-// True unless the action is a mistake.
+// True unless the action is a mistake that does nothing.
 pub spec fn can_act(store: Store, name: Text, action: Action) -> Bool {
   opaque
   match action {
@@ -13,10 +13,16 @@ pub spec fn can_act(store: Store, name: Text, action: Action) -> Bool {
     :request(request) => store.open.get(name) is some(draft) and any change: Edit {
       asks_for(request, change) and holds(draft.route.order(), change)
     }
-    :hand_over(relief) =>
-      store.open.has(name) and not store.open.has(relief) and not store.parked.has(relief)
-    :show | :park | :update | :commit | :abort => store.open.has(name)
+    :show | :park | :hand_over(_) | :update | :commit | :abort => store.open.has(name)
   }
+}
+
+pub spec fn has_work(store: Store, name: Text) -> Bool {
+  store.open.has(name) or store.parked.has(name)
+}
+
+pub spec fn is_refused_handover(store: Store, action: Action) -> Bool {
+  action is :hand_over(relief) and has_work(store, relief)
 }
 
 // True if the session's transaction has begun, changed or ended just as the action says.
@@ -63,6 +69,7 @@ pub spec fn is_parked_as_asked(
   opaque
   match action {
     :park => is_parked_whole(was, now, name, owner: name)
+    :hand_over(relief) if has_work(was, relief) => is_parked_whole(was, now, name, owner: name)
     :hand_over(relief) =>
       is_parked_whole(was, now, name, owner: relief) and not now.parked.has(name)
     :abort => not now.parked.has(name)
@@ -84,7 +91,7 @@ pub spec fn is_parked_whole(was: Store, now: Store, name: Text, owner: Text) -> 
 pub spec fn disturbs_nobody(was: Store, now: Store, name: Text) -> Bool {
   opaque
   every other: Text {
-    if other != name and (was.open.has(other) or was.parked.has(other)) {
+    if other != name and has_work(was, other) {
       identical(now.open.get(other), was.open.get(other))
         and now.parked.get(other) == was.parked.get(other)
     }
