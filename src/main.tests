@@ -377,6 +377,54 @@ test "a flat's number without quotes is a mistake, and not a comment" with scena
   })
 }
 
+const apostrophe_advice = "put a name that holds an apostrophe in double quotes"
+
+test "an apostrophe in a bare word is a mistake, and isn't dropped from the name" with scenarios {
+  scenarios.run(main, autostart: false, () => {
+    expect_run(
+      """
+        # Tom's round;ann: begin;ann: insert "O'Neill's" at end # it's Tom's
+        ann: insert Mary\\'s at end;ann: insert 'blue stairs' at end;ann: commit;ann: begin
+        ann: insert O'Brien's at end;ann: commit
+        """,
+      exit_code: 2,
+      stdout: """
+        ann: began at version 0
+        ann: will insert "O'Neill's" between the start and the end
+        ann: will insert "Mary's" between "O'Neill's" and the end
+        ann: will insert "blue stairs" between "Mary's" and the end
+        ann: committed version 1
+        ann: began at version 1
+        """,
+      complaint: "line 8: {apostrophe_advice}",
+    )
+
+    expect_run(
+      "ann: begin at 0; ann: insert well at end; ann: park for 'O'Neill'",
+      exit_code: 2,
+      stdout: "ann: began at version 0\nann: will insert \"well\" between the start and the end",
+      complaint: "line 3: {apostrophe_advice}",
+    )
+
+    expect_run(
+      "parked; ann: begin; ann: insert Mary's after Tom's at end; ann: commit",
+      exit_code: 2,
+      stdout: "ann: began at version 1",
+      complaint: "line 3: {apostrophe_advice}",
+    )
+
+    for stop in [`Tom's`, `'Tom's`, `'O'Brien's'`, `'O'\''Brien'`, `'Tom`] {
+      advice: Str = if stop == `'Tom` { "a quote isn't closed" } else { apostrophe_advice }
+      expect_run(
+        "ann: begin; ann: insert {stop} at end",
+        exit_code: 2,
+        stdout: "ann: began at version 1",
+        complaint: "line 2: {advice}",
+      )
+    }
+  })
+}
+
 fn commit_by(author: Str) -> Text {
   "{author}: begin\n{author}: insert {author}-door at end\n{author}: commit\n"
 }
