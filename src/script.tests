@@ -161,3 +161,53 @@ test "a line that begins with # is a comment, whatever follows" (pieces: List<Pi
   indent = pieces.filter(piece => piece.is_space).map(piece => piece.text).join("")
   expect parse("{indent}#{pieces.map(piece => piece.text).join("")}") == :blank
 }
+
+// A part of a word, as it's typed and as it's meant. A bare apostrophe has no meaning.
+table Part      | typed: Str | meant: Str? {
+  letter        | "é"        | "é"
+  dollar        | "$"        | "$"
+  inner_hash    | "a#"       | "a#"
+  bare          | "'"        | none
+  escaped       | `\'`       | "'"
+  double_quoted | `"a ' #'"` | "a ' #'"
+  inner_quote   | `"\"'\\"`  | `"'\`
+  escaped_space | `a\ b`     | "a b"
+  escaped_quote | `\"`       | `"`
+  backslash     | `\\`       | `\`
+}
+
+// Returns a line with a word in one of the places where a name can go, and what the line means.
+fn line_with(typed: Str, name: Text) -> (Text, Line) {
+  (step, meaning) = each(
+    ("{typed}: commit", Line.session(name, :commit)),
+    ("ann: park for {typed}", :session("ann", :hand_over(name))),
+    ("ann: insert {typed} after 'the well'", by_ann(:insert(name, :after("the well")))),
+    ("ann: reverse\t'a'\tthrough {typed}", by_ann(:reverse("a", name))),
+  )
+  ("{step}{each("", "\r", " # it's Tom's", "\t# Tom's")}", meaning)
+}
+
+test "an apostrophe in a word is either kept or refused" (first: Part, rest: List<Part>) {
+  parts = (if first is :bare { [Part.letter, first] } else { [first, Part.letter] }).list() + rest
+  (line, meaning) =
+    line_with(parts.map(part => part.typed).join(""), parts.filter_map(part => part.meant).join(""))
+  if parts.has(:bare) {
+    expect parse(line) fails SyntaxError(e) and e.message.contains("apostrophe")
+  } else {
+    expect parse(line) == meaning
+  }
+}
+
+test "single quotes count just when they end with their word" (
+  inside: List<Piece>,
+  tail: List<Part>,
+) {
+  name = "<{inside.filter(piece => piece is not (:apostrophe | :tab)).map(piece => piece.text).join("")}>"
+  parts = tail[..each(0, tail.size)]
+  (line, meaning) = line_with("'{name}'{parts.map(part => part.typed).join("")}", name)
+  if parts.is_empty() {
+    expect parse(line) == meaning
+  } else {
+    expect parse(line) fails SyntaxError(e) and e.message.contains("apostrophe")
+  }
+}
