@@ -1,7 +1,8 @@
 # Notes
 
 ## Open questions about the spec
-None.
+- **Is the colon part of the word in `'relief 2': resume`?** Single quotes count only around a whole
+  word. Taken as no, so that line works. Its quotes go around the whole name, and hide no apostrophe.
 
 ## Rules that must always hold
 1. Every live stop appears exactly once in each snapshot, even after a kill.
@@ -29,6 +30,7 @@ None.
 16. A handover that's refused because the relief has work loses none of the giver's edits, and changes
     nobody else's parked work.
 17. A backup that passes README.md's check is a separate copy, with every version and all parked work.
+18. An apostrophe inside a word is never silently dropped.
 
 ## Other rules
 - Neighbors have a direction, so two stops aren't "next to each other" once their alley is reversed.
@@ -41,6 +43,9 @@ None.
   that don't show, such as a zero-width space, are passed over in judging the first two.
 - The white space before a comment line's `#`, or after any comment's, may be any of Unicode's, such
   as a no-break space.
+- A shell's `$'…'` is a mistake, since its quotes don't go around the whole word.
+- If a line has more than one of a stray apostrophe, an open quote and a bare `#2`, the first is
+  reported.
 - Only the route at commit counts, so neighbors that were parted and came together again still hold.
 - A conflict ends that transaction and reports its first bad edit. The script goes on.
 - If a conflict was brought about more than once, the latest edit to do so is blamed.

@@ -42,7 +42,9 @@ as by Ctrl-Z, it holds up commits until it's resumed or ended.
 
 ## Scripts
 
-Each line is one step. Words are quoted as in a shell.
+Each line is one step. Words are quoted as in a shell, but single quotes count only around a whole
+word, as in `'blue stairs'`. Any other `'` is a mistake, unless it's escaped, in double quotes or in a
+comment. So write `"O'Brien's"`.
 
 | Line | What it does |
 |-|-|

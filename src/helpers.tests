@@ -10,3 +10,9 @@ pub fn route_of(names: Str) -> Route {
 }
 
 pub fn gap(before: Stop?, after: Stop?) -> Gap { Gap { before, after } }
+
+// One way to write a name in a script.
+pub fn typed(name: Str) -> Text {
+  if not name.has('\'') { return "'{name}'" }
+  name.char_list().map(char => "\\{char}").join("")
+}

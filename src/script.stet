@@ -1,7 +1,10 @@
-// Reads a line of a script. Words are quoted as in a shell.
+// Reads a line of a script. Words are quoted as in a shell, but single quotes only go around a
+// whole word.
 import shlex
 import unicode
 import ./requests { Place, Request }
+
+const separators = ascii_set(" \t\r\n")
 
 pub type Line = blank | session(name: Text, Action) | query(Query) | relabel
 pub type Query = show(version: Size?) | history | labels | parked
@@ -20,6 +23,7 @@ pub type Action =
 pub table SyntaxError | message: Str {
   not_utf8            | "the line isn't UTF-8"
   open_quote          | "a quote isn't closed"
+  apostrophe          | "put a name that holds an apostrophe in double quotes"
   bare_hash           | "quote a name that holds #, or put a space after the # of a comment"
   bad_line            | "expected show, history, labels, parked, relabel, or a session's name and a colon"
   bad_action          | "expected begin, insert, move, reverse, remove, show, park, resume, update, commit or abort"
@@ -56,6 +60,7 @@ pub fn parse(bytes: [u8]) -> Line {
 // number in `remove flat #2` isn't dropped.
 fn split_words(line: Str) -> List<Text> {
   if unicode.trim(line).starts_with("#") { return [] }
+  if line.has('\'') { check_apostrophes(line) }
   words = shlex.split(line, skip_comments: true) else fail SyntaxError.open_quote
   if not line.has('#') { return words }
 
@@ -65,6 +70,43 @@ fn split_words(line: Str) -> List<Text> {
   if masked?.size != words.size { fail SyntaxError.bare_hash }
 
   words
+}
+
+// A shell takes any two apostrophes for quotes, and would drop those in O'Brien's.
+fn check_apostrophes(line: [u8]) {
+  var rest = line[line.skip(0, separators)..], is_first = true
+  while not rest.is_empty() and rest[0] != '#' {
+    rest = if rest[0] == '\'' { after_single_quotes(rest, is_first) } else { after_word(rest) }
+    rest = rest[rest.skip(0, separators)..]
+    is_first = false
+  }
+}
+
+// The colon after a session's name may come after its quotes, as in `'relief 2': resume`.
+fn after_single_quotes(text: [u8], is_first: Bool) -> [u8] {
+  (_, some(after)) = text[1..].cut('\'') else fail SyntaxError.open_quote
+  rest = if is_first and after.starts_with(":") { after[1..] } else { after }
+  if rest.first() is some(next) and not separators.has(next) { fail SyntaxError.apostrophe }
+
+  rest
+}
+
+fn after_word(text: [u8]) -> [u8] {
+  var is_escaped = false, is_quoted = false
+  for at, byte in text {
+    if is_escaped {
+      is_escaped = false
+    } else if byte == '\\' {
+      is_escaped = true
+    } else if byte == '"' {
+      is_quoted = not is_quoted
+    } else if not is_quoted {
+      if byte == '\'' { fail SyntaxError.apostrophe }
+      if separators.has(byte) { return text[at..] }
+    }
+  }
+
+  []
 }
 
 // Puts _ in place of each # that's followed by anything but white space.

@@ -1,3 +1,5 @@
+import ./helpers
+
 fn by_ann(request: Request) -> Line { :session("ann", :request(request)) }
 
 test "each kind of line" {
@@ -27,7 +29,10 @@ test "a park is a handover only if it's for another session" {
 
 test "mistakes" {
   expect parse([255]) fails :not_utf8
-  expect parse("ann: remove Joe's") fails :open_quote
+  expect parse("ann: remove {each(`'Joe`, `"Joe's`, `Joe\`)}") fails :open_quote
+  expect parse(
+    "ann: remove {each(`Joe's`, `$'it\'s #1'`, `'flat':`, `'flat'#2`)}"
+  ) fails :apostrophe
   expect parse("ann begin") fails :bad_line
   expect parse(each("ann:", "ann: jump", "ann: commit now")) fails :bad_action
   expect parse("ann: begin 3") fails :bad_begin
@@ -52,7 +57,7 @@ test "every word of a request is read as the stop that it was typed for" {
   names: List<Text> = ["a", "through", "and", "end", "# 4", "Joe's \"door\""]
   shift = each(0..6)
   words = List.filled_by(4, at => copy names[(shift + at) % 6])
-  typed = words.map(word => shlex.quote(word))
+  typed = words.map(word => helpers.typed(word))
   (place, where_to) = each(
     (Place.start, "at start"),
     (:end, "at end"),
@@ -147,7 +152,7 @@ test "what follows a step is dropped only after a # that stands alone" (rest: Li
     "ann: remove flat",
     "ann: insert flat#4 after 'flat #2'",
     `ann: move "the \" #1" before flat\ #5`,
-    `ann: reverse $'it\'s #1' through ""#2\\`,
+    `ann: reverse it\'s" #1" through ""#2\\`,
   )
   line = "{step}{each(" ", "\t", "\r")}#{rest.map(piece => piece.text).join("")}"
   if rest.is_empty() or rest[0].is_space {
@@ -192,7 +197,7 @@ test "an apostrophe in a word is either kept or refused" (first: Part, rest: Lis
   (line, meaning) =
     line_with(parts.map(part => part.typed).join(""), parts.filter_map(part => part.meant).join(""))
   if parts.has(:bare) {
-    expect parse(line) fails SyntaxError(e) and e.message.contains("apostrophe")
+    expect parse(line) fails :apostrophe
   } else {
     expect parse(line) == meaning
   }
@@ -208,6 +213,6 @@ test "single quotes count just when they end with their word" (
   if parts.is_empty() {
     expect parse(line) == meaning
   } else {
-    expect parse(line) fails SyntaxError(e) and e.message.contains("apostrophe")
+    expect parse(line) fails :apostrophe
   }
 }

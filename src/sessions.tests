@@ -1,4 +1,4 @@
-import shlex
+import ./helpers
 
 fn run(edit store: Store, lines: Str) -> Text {
   var output = ""
@@ -274,7 +274,7 @@ test "a name can be pasted from a reply into a script" (picks: List<u8>) {
 
   var store = Store.new()
   _ = run_line(edit store, "ann: begin")
-  reply = run_line(edit store, "ann: insert {shlex.quote(name)} at end").text
+  reply = run_line(edit store, "ann: insert {helpers.typed(name)} at end").text
   pasted = reply.trim_prefix("ann: will insert ").trim_suffix(" between the start and the end\n")
   expect script.parse("ann: remove {pasted}") == :session("ann", :request(:remove(name)))
 }
