@@ -56,30 +56,25 @@ pub fn parse(bytes: [u8]) -> Line {
   }
 }
 
-// Returns the words before any comment. After a step, a comment's # has to stand alone, so that the
-// number in `remove flat #2` isn't dropped.
+// Returns the words before any comment.
 fn split_words(line: Str) -> List<Text> {
   if unicode.trim(line).starts_with("#") { return [] }
-  if line.has('\'') { check_apostrophes(line) }
-  words = shlex.split(line, skip_comments: true) else fail SyntaxError.open_quote
-  if not line.has('#') { return words }
+  if line.has('\'') or line.has('#') { check_nothing_dropped(line) }
 
-  // shlex doesn't say where the comment began. If that was at a # that's joined to what follows,
-  // masking it turns the comment into more words. Masking any other # leaves their count alone.
-  masked = shlex.split(mask_joined_hashes(line), skip_comments: true)
-  if masked?.size != words.size { fail SyntaxError.bare_hash }
-
-  words
+  shlex.split(line, skip_comments: true) else fail SyntaxError.open_quote
 }
 
-// A shell takes any two apostrophes for quotes, and would drop those in O'Brien's.
-fn check_apostrophes(line: [u8]) {
+// A shell would drop the apostrophes in `remove O'Brien's`, and the number in `remove flat #2`. So
+// single quotes have to go around a whole word, and a comment's # has to stand alone.
+fn check_nothing_dropped(line: [u8]) {
   var rest = line[line.skip(0, separators)..], is_first = true
   while not rest.is_empty() and rest[0] != '#' {
     rest = if rest[0] == '\'' { after_single_quotes(rest, is_first) } else { after_word(rest) }
     rest = rest[rest.skip(0, separators)..]
     is_first = false
   }
+
+  if rest.decode_char(1) is some((next, _)) and not next.is_space() { fail SyntaxError.bare_hash }
 }
 
 // The colon after a session's name may come after its quotes, as in `'relief 2': resume`.
@@ -107,18 +102,6 @@ fn after_word(text: [u8]) -> [u8] {
   }
 
   []
-}
-
-// Puts _ in place of each # that's followed by anything but white space.
-fn mask_joined_hashes(line: Str) -> Text {
-  chars = line.char_list()
-  var masked = ""
-  for at, char in chars {
-    is_joined = char == '#' and chars.get(at + 1) is some(next) and not next.is_space()
-    masked.push_char(if is_joined { '_' } else { char })
-  }
-
-  masked
 }
 
 fn parse_action(session: Str, words: [Text]) -> Action {
