@@ -425,6 +425,29 @@ test "an apostrophe in a bare word is a mistake, and isn't dropped from the name
   })
 }
 
+test "a step after a carriage return is a mistake, and isn't skipped" with scenarios {
+  advice = "end each line with a line feed"
+  scenarios.run(main, autostart: false, () => {
+    expect run("# Monday\rann: begin\rann: insert well at end\rann: commit\r")
+      == CommandResult { exit_code: 2, stderr: "walk: line 1: {advice}\n" }
+
+    expect_run(
+      """
+        # Monday\r;ann: begin\r;ann: insert well at end # first\r;ann: commit\r\r;ann: begin\r
+        ann: insert mill at end # next\rann: insert kiosk at end\r;ann: commit\r;
+        """,
+      exit_code: 2,
+      stdout: """
+        ann: began at version 0
+        ann: will insert "well" between the start and the end
+        ann: committed version 1
+        ann: began at version 1
+        """,
+      complaint: "line 6: {advice}",
+    )
+  })
+}
+
 fn commit_by(author: Str) -> Text {
   "{author}: begin\n{author}: insert {author}-door at end\n{author}: commit\n"
 }
