@@ -216,3 +216,23 @@ test "single quotes count just when they end with their word" (
     expect parse(line) fails :apostrophe
   }
 }
+
+test "a carriage return is a mistake just when more than white space follows it" (
+  before: List<Piece>,
+  after: List<Piece>,
+) {
+  start = each("", "# Monday", "show", "ann: begin # ", "ann: remove 'a", `ann: remove "a`, "oops")
+  head = start + before.map(piece => piece.text).join("")
+  space = after.filter(piece => piece.is_space).map(piece => piece.text).join("\r")
+  expect outcome_of("{head}\r{space}") != "end each line with a line feed"
+
+  hidden = after.first_where(piece => not piece.is_space)?.text else "ann: commit"
+  line = "{head}\r{space}{hidden}{each("", "\r")}"
+  expect outcome_of(line) == "end each line with a line feed"
+  expect parse(concat([line, [255]])) fails :not_utf8
+}
+
+fn outcome_of(line: Str) -> Text {
+  _ = parse(line) catch mistake { return mistake.message }
+  "accepted"
+}
