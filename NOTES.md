@@ -30,7 +30,7 @@
 16. A handover that's refused because the relief has work loses none of the giver's edits, and changes
     nobody else's parked work.
 17. A backup that passes README.md's check is a separate copy, with every version and all parked work.
-18. An apostrophe inside a word is never silently dropped.
+18. An apostrophe inside a word, or a step after a carriage return, is never silently dropped.
 
 ## Other rules
 - Neighbors have a direction, so two stops aren't "next to each other" once their alley is reversed.
@@ -41,11 +41,11 @@
   transaction. There is no second thread, so a script always prints the same.
 - A name can't be blank, have a space at either end or hold control characters. In a new name, marks
   that don't show, such as a zero-width space, are passed over in judging the first two.
-- The white space before a comment line's `#`, or after any comment's, may be any of Unicode's, such
-  as a no-break space.
+- The white space before a comment line's `#`, after any comment's or after a carriage return may be
+  any of Unicode's, such as a no-break space.
 - A shell's `$'…'` is a mistake, since its quotes don't go around the whole word.
-- If a line has more than one of a stray apostrophe, an open quote and a bare `#2`, the first is
-  reported.
+- A line's mistakes come in this order: not being UTF-8, a carriage return, and then the leftmost of a
+  stray apostrophe, an open quote and a bare `#2`.
 - Only the route at commit counts, so neighbors that were parted and came together again still hold.
 - A conflict ends that transaction and reports its first bad edit. The script goes on.
 - If a conflict was brought about more than once, the latest edit to do so is blamed.

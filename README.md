@@ -62,6 +62,9 @@ comment. So write `"O'Brien's"`.
 | `show [VERSION]`, `history`, `labels`, `parked` | The same as those commands |
 | `relabel` | Renumbers every stop now. Crowded stretches are relabeled without being asked |
 
+A line ends with a line feed, or a carriage return and a line feed. A carriage return with anything
+but white space after it on its line is a mistake, even in a comment or in quotes.
+
 A PLACE is `after STOP`, `before STOP`, `between STOP and STOP`, `at start` or `at end`.
 
 A line that begins with `#`, after any white space, is a comment. Later in a line, a comment begins

@@ -22,6 +22,7 @@ pub type Action =
 
 pub table SyntaxError | message: Str {
   not_utf8            | "the line isn't UTF-8"
+  carriage_return     | "end each line with a line feed"
   open_quote          | "a quote isn't closed"
   apostrophe          | "put a name that holds an apostrophe in double quotes"
   bare_hash           | "quote a name that holds #, or put a space after the # of a comment"
@@ -40,6 +41,10 @@ pub table SyntaxError | message: Str {
 
 pub fn parse(bytes: [u8]) -> Line {
   text = bytes.utf8() else fail SyntaxError.not_utf8
+  if text.cut('\r').1 is some(rest) and not unicode.trim(rest).is_empty() {
+    fail SyntaxError.carriage_return
+  }
+
   words = split_words(text)
   match words {
     [] => :blank

@@ -46,8 +46,9 @@ test "mistakes" {
   expect parse("ann: remove red door") fails :bad_remove
   expect parse(each("ann: insert a", "ann: insert red door at end")) fails :bad_place
   expect parse(
-    each(": begin", "ann: remove ''", "ann: remove 'a '", "ann: remove 'a\rb'")
+    each(": begin", "ann: remove ''", "ann: remove 'a '", "ann: remove 'a\tb'")
   ) fails :bad_name
+  expect parse(each("ann: remove 'a\rb'", "show\r# today")) fails :carriage_return
 }
 
 test "a no-break space is blank too" { expect parse("ann: insert \u{a0} at end") fails :bad_name }
@@ -154,7 +155,7 @@ test "what follows a step is dropped only after a # that stands alone" (rest: Li
     `ann: move "the \" #1" before flat\ #5`,
     `ann: reverse it\'s" #1" through ""#2\\`,
   )
-  line = "{step}{each(" ", "\t", "\r")}#{rest.map(piece => piece.text).join("")}"
+  line = "{step}{each(" ", "\t")}#{rest.map(piece => piece.text).join("")}"
   if rest.is_empty() or rest[0].is_space {
     expect parse(line) == parse(step)
   } else {
