@@ -1243,3 +1243,23 @@ test "parked work is listed beside a run that changes it" with scenarios {
     )
   })
 }
+
+fn commit_to(folder: Str, stop: Str) -> CommandResult {
+  run_command("run {folder}", input: "ann: begin\nann: insert {stop} at end\nann: commit\n")
+}
+
+fn expect_only(stop: Str, folder: Str) {
+  expect run_command("show {folder}")
+    == CommandResult { stdout: "version 1: 1 stop\n  1. {stop}\n" }
+}
+
+test "a route can be created around one called from" with scenarios {
+  scenarios.run(main, autostart: false, () => {
+    expect commit_to("depot/from", "well").exit_code == 0
+    expect run_command("run depot", input: "show")
+      == CommandResult { stdout: "version 0: 0 stops\n" }
+    expect commit_to("depot", "mill").exit_code == 0
+    expect_only("mill", "depot")
+    expect_only("well", "depot/from")
+  })
+}
