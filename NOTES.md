@@ -67,6 +67,8 @@
   They wait for a save that's under way, and a save waits only for the readers that came before it.
 - A reader that's suspended while it reads the log holds up commits until it's resumed or ended.
 - A reader syncs the log before it prints. If it can't, it warns, and prints all the same.
+- A route's folder may hold other files and other routes, under any name but its own files', which
+  begin with `route.`.
 - A `run` that creates a route says so on standard error, when it first saves something.
 - If a sync fails and its entry can't be taken back, as when the run is killed just then, that
   version or change to parked work can be shown and yet be lost in a power cut.

@@ -3,6 +3,7 @@
 import backoff
 import bytes { Bytes }
 import error
+import file_details
 import io
 import server/wal
 import ./records { Counts, Record, can_replay, history_of }
@@ -43,12 +44,39 @@ pub fn Journal.open(folder: Path, edit store: Store) -> Journal {
     check_none_lost(found, counted)
   }
 
+  _turn = start_log_among_others(folder)
   log = wal.open_blocking(folder, log_name, entry => replay(edit store, entry)) catch e {
     fail trouble_opening(e)
   }
 
   check_none_lost(store.counts(), counted)
   Journal { folder, log }
+}
+
+// The log's library won't start an empty log beside certain names, such as from/route.0, which it
+// takes for a server's half-moved data. But it does start over a log whose first write was torn. So
+// if a new route's folder holds anything else, this writes the line feed that a log begins with.
+//
+// The library empties the file again before it writes, so the turn has to last until the log is
+// open. If a crash comes first, the next run does the same again.
+fn start_log_among_others(folder: Path) -> io.Lock? {
+  if log_size(folder) > 1 { return none }
+
+  names = io.list_names(folder) catch io.Error { reason: :missing, .. } { return none }
+  if names.all(name => name.starts_with("{log_name}.")) { return none }
+
+  turn = turn_to_save(folder)
+  if log_size(folder) == 0 {
+    file_details.append("{folder}/{log_files[0]}", "\n", mode: 0o600)
+  }
+
+  turn
+}
+
+fn log_size(folder: Path) -> Int {
+  var size = 0
+  for name in log_files { size += io.stat("{folder}/{name}")?.size else 0 }
+  size
 }
 
 // Returns once all that the store has done is on the disk.
