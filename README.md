@@ -222,6 +222,9 @@ The rest is only tested:
   what's unfinished at a script's end, all that's printed, and the exit codes.
   Interleaved sessions are compared with a slow model that has no labels, down to the words of each
   edit and each conflict. Some of those trials crowd the labels until they run out.
+- That a route can be created around another, even amid a kill, a power cut or a second run.
+- The steps for a backup, which a test takes from this page and tries with links, earlier backups and
+  bad copies.
 - That background relabeling relieves crowding, and that replaying gives the same labels.
 
 ## Size

@@ -40,6 +40,12 @@ awk -v stops=$stops 'BEGIN {
 }' | "$PROGRAM" run hill > out
 [ "$("$PROGRAM" parked hill)" = "ann: 100,000 edits at version $((stops / 1000 + 501))" ]
 
+# A handover to a relief who has work leaves it all with the giver.
+code=0
+printf 'cy: begin\nann: resume\nann: park for cy\n' | "$PROGRAM" run hill > out 2> err || code=$?
+[ $code = 2 ]
+grep -q '^ann: parked 100,000 edits' out
+
 # It's handed over, and in another run handed back.
 printf 'ann: resume\nann: park for cy\n' | "$PROGRAM" run hill > out
 [ "$("$PROGRAM" parked hill)" = "cy: 100,000 edits at version $((stops / 1000 + 501))" ]
