@@ -44,7 +44,7 @@ as by Ctrl-Z, it holds up commits until it's resumed or ended.
 
 Each line is one step. Words are quoted as in a shell, but single quotes count only around a whole
 word, as in `'blue stairs'`. Any other `'` is a mistake, unless it's escaped, in double quotes or in a
-comment. So write `"O'Brien's"`.
+comment. So write `"O'Brien's"`. A session's colon may follow its quotes, so `'relief 2': resume` works.
 
 | Line | What it does |
 |-|-|
