@@ -1,9 +1,9 @@
 // Folders whose files are damaged, missing or cut short.
-import server/scenarios {
-  CommandResult, power_loss, read_file_bytes, remove_file, run_command, write_file,
-}
+import server/scenarios { CommandResult, power_loss, remove_file, run_command, write_file }
 import ../main { expect_refusal, first_version, run, with_machine, with_route }
-import ./folders { contents_of, cut, cut_into_commit, end_of_commit, end_of_entries, files_in }
+import ./folders {
+  contents_of, copy_folder, cut, cut_into_commit, end_of_commit, end_of_entries, files_in,
+}
 import ./steps { Sequel, commit_by, kill_amid_commit, parking }
 
 const parking_lost = "walk: the route's history was cut short: a change to parked work is missing\n"
@@ -59,7 +59,7 @@ test "a damaged log is refused, and not read as a shorter history" with scenario
   with_route(() => {
     expect run("bo: begin; bo: remove a; bo: commit").exit_code == 0
     for path in ["hill/route.0", "hill/route.1"] {
-      write_file(path, (read_file_bytes(path) else []).replace("ann", "anx"))
+      write_file(path, contents_of(path).replace("ann", "anx"))
     }
 
     outcome = run_command(each("show hill", "run hill"))
@@ -69,7 +69,7 @@ test "a damaged log is refused, and not read as a shorter history" with scenario
 
 test "a route that has lost its spare file isn't said to be absent" with scenarios {
   with_route(() => {
-    write_file("copy/route.0", read_file_bytes("hill/route.0") else panic("the run wrote its log"))
+    write_file("copy/route.0", contents_of("hill/route.0"))
     expect run_command("show copy")
       == CommandResult { exit_code: 3, stderr: "walk: the route's file route.1 is missing\n" }
   })
@@ -81,7 +81,7 @@ test "a reader says that there's no route only if none of its files is there" wi
   with_route(() => {
     write_file("copy/notes.txt", "")
     for (name, is_kept) in [("0", has_first), ("1", has_second), ("queue", has_queue)] {
-      contents = read_file_bytes("hill/route.{name}") else panic("the run wrote its files")
+      contents = contents_of("hill/route.{name}")
       if is_kept { write_file("copy/route.{name}", contents) }
     }
 
@@ -152,8 +152,7 @@ test "wherever a file is cut, each command has every version or refuses the fold
 
     for (cut_name, whole) in files {
       for size in shorter_sizes(whole) {
-        for (name, _) in files_in("copy") { remove_file("copy/{name}") }
-        for (name, contents) in files { write_file("copy/{name}", contents) }
+        copy_folder("hill", "copy")
         cut("copy/{cut_name}", size)
         if cut_name == log_name {
           expect_what_is_left("copy", log[..size], is_damaged: size < sealed)
@@ -216,7 +215,7 @@ test "a cut that loses a park or its end is refused until README.md's step" with
     expect run(sequel.lines).exit_code == 0
 
     for size in start..end_of_entries() {
-      for (name, contents) in files_in("hill") { write_file("copy/{name}", contents) }
+      copy_folder("hill", "copy")
       cut("copy/route.0", size)
       expect_refusals(
         "copy",
@@ -235,7 +234,7 @@ test "a cut tally loses no parked work, and the next park mends it" with scenari
   with_route(() => {
     expect run(parking).exit_code == 0
     for size in shorter_sizes(contents_of("hill/route.tally")) {
-      for (name, contents) in files_in("hill") { write_file("copy/{name}", contents) }
+      copy_folder("hill", "copy")
       cut("copy/route.tally", size)
       expect run_command("run copy", input: "bo: resume\nbo: park").exit_code == 0
       cut("copy/route.0", end_of_entries())

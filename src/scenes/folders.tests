@@ -10,6 +10,13 @@ pub fn files_in(folder: Str) -> List<(Text, List<u8>)> {
   paths.filter_map(path => (copy (try path.strip_prefix("{folder}/")), contents_of(path)))
 }
 
+// Leaves `to` with new files that hold just what `from` did, even if the two are the same folder.
+pub fn copy_folder(from: Str, to: Str) {
+  files = files_in(from)
+  for (name, _) in files_in(to) { remove_file("{to}/{name}") }
+  for (name, contents) in files { write_file("{to}/{name}", contents) }
+}
+
 pub fn cut(path: Str, size: Int) { write_file(path, contents_of(path)[..size]) }
 
 // An entry of the log ends with its author's name and a line break.
@@ -26,11 +33,4 @@ pub fn cut_into_commit(author: Str) {
 // The log's last line is a mark of its own, which the next entry is written over.
 pub fn end_of_entries() -> Int {
   contents_of("hill/route.0").cut_last('\n').0.cut_last('\n').0.size
-}
-
-pub fn replace_with_copy(folder: Str) {
-  for (name, contents) in files_in(folder) {
-    remove_file("{folder}/{name}")
-    write_file("{folder}/{name}", contents)
-  }
 }

@@ -1,7 +1,7 @@
 // Work that one session parks for another.
-import server/scenarios { CommandResult, power_loss, run_command, write_file }
+import server/scenarios { CommandResult, power_loss, run_command }
 import ../main { expect_run, run, with_machine, with_route }
-import ./folders { files_in }
+import ./folders { copy_folder, files_in }
 import ./steps { Sequel, parking }
 
 test "a day's edits are handed on twice, and whoever commits them is the author" with scenarios {
@@ -133,7 +133,7 @@ test "whatever fails, work that was never parked is handed over whole or not at 
 test "a handover never replaces what an earlier run parked" with scenarios {
   with_route(() => {
     expect run("{parking} cy: begin at 0; cy: insert y at end; cy: park").exit_code == 0
-    for (name, contents) in files_in("hill") { write_file("dale/{name}", contents) }
+    copy_folder("hill", "dale")
     expect run_command("run dale", input: "bo: resume\nbo: park").exit_code == 0
     expect run("bo: resume; bo: park for cy; parked") == CommandResult {
       exit_code: 2,

@@ -1,10 +1,10 @@
 // Commits, parked work and labels are saved whole, or the run says that they weren't.
 import server/scenarios {
-  CommandResult, check_all_or_nothing, power_loss, run_command, set_disk_fault, start_command, wait,
+  CommandResult, check_all_or_nothing, power_loss, run_command, set_disk_fault,
 }
 import ../main { first_version, run, setup, with_route }
-import ./folders { replace_with_copy }
-import ./steps { Sequel, commit_by, parking, state_of }
+import ./folders { copy_folder }
+import ./steps { Sequel, commit_by, parking, state_of, type_after }
 
 // A transaction that leaves the labels after "a" crowded.
 fn crowding() -> Text {
@@ -14,10 +14,7 @@ fn crowding() -> Text {
 
 // Returns the last line of a run that can't save version 2, after what `spoil` has done.
 fn complaint_after(spoil: fn()) -> Text {
-  process = start_command("run hill")
-  wait(1s)
-  spoil()
-  process.type_text(commit_by("bo"))
+  process = type_after(spoil, commit_by("bo"))
   expect process.wait_for_exit(1m) == 3 and not process.stdout().contains("committed")
   process.stderr().lines().last() else panic("it gave no message")
 }
@@ -97,10 +94,7 @@ test "a full disk stops a commit, and only postpones relabeling" with scenarios 
       ("bo: begin\nbo: remove a\nbo: commit\n", 3, "walk: version 2 wasn't saved"),
       ("relabel\n", 0, "walk: the new labels couldn't be saved"),
     )
-    process = start_command("run hill")
-    wait(1s)
-    set_disk_fault(:full)
-    process.type_text(script)
+    process = type_after(() => set_disk_fault(:full), script)
     process.close_input()
     expect process.wait_for_exit(1m) == exit_code and process.stderr().contains(complaint)
     expect not process.stdout().contains("committed")
@@ -111,12 +105,8 @@ test "a full disk stops a commit, and only postpones relabeling" with scenarios 
 test "a change to parked work that can't be saved isn't reported, and exits with 3" with scenarios {
   with_route(() => {
     expect run("bo: begin; bo: park; di: begin; di: park").exit_code == 0
-    process = start_command("run hill")
-    wait(1s)
-    set_disk_fault(:full)
-    process.type_text(
-      "bo: resume\nbo: {each("park", "park for cy", "park for di", "abort", "commit")}\n"
-    )
+    step = each("park", "park for cy", "park for di", "abort", "commit")
+    process = type_after(() => set_disk_fault(:full), "bo: resume\nbo: {step}\n")
     expect process.wait_for_exit(1m) == 3
     expect process.stdout() == "bo: resumed 0 edits at version 1\n"
     expect process.stderr().contains("walk: the change to parked work wasn't saved")
@@ -127,12 +117,8 @@ test "a change to parked work that can't be saved isn't reported, and exits with
 
 test "a version that's saved but can't be counted isn't reported as committed" with scenarios {
   with_route(() => {
-    process = start_command("run hill")
-    wait(1s)
-    set_disk_fault(:error_after(1))
-    process.type_text(commit_by("bo"))
-    expect process.wait_for_exit(1m) == 3 and not process.stdout().contains("committed")
-    expect process.stderr().contains("walk: version 2 was saved, but couldn't be counted: ")
+    expect complaint_after(() => set_disk_fault(:error_after(1)))
+      .starts_with("walk: version 2 was saved, but couldn't be counted: ")
 
     set_disk_fault(:ok)
     power_loss()
@@ -142,7 +128,7 @@ test "a version that's saved but can't be counted isn't reported as committed" w
 
 test "a save into a folder that was replaced says just once that it's in doubt" with scenarios {
   with_route(() => {
-    expect complaint_after(() => replace_with_copy("hill"))
+    expect complaint_after(() => copy_folder("hill", "hill"))
       == "walk: version 2 may or may not have been saved"
   })
 }

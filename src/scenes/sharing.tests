@@ -1,10 +1,11 @@
 // Runs and readers that use one folder at the same time.
 import sim { FaultKind }
 import server/scenarios {
-  CommandResult, HostProcess, check_concurrent, power_loss, read_file_bytes, remove_file,
-  run_command, set_disk_fault, start_command, wait, write_file,
+  CommandResult, HostProcess, check_concurrent, power_loss, remove_file, run_command,
+  set_disk_fault, start_command, wait,
 }
 import ../main { first_version, run, with_route }
+import ./folders { contents_of, cut }
 import ./steps { Sequel, commit_by, kill_amid_commit, parking, start_slow_commit }
 
 type LastRun = ended | killed | torn
@@ -91,8 +92,8 @@ test "however the last run ended, a reader and a run never turn each other away"
       :killed => kill_amid_commit()
       :torn => {
         kill_amid_commit()
-        log = read_file_bytes("hill/route.0") else panic("the run wrote its log")
-        write_file("hill/route.0", log[..log.find_last('o') else panic("it ends with bo's commit")])
+        log = contents_of("hill/route.0")
+        cut("hill/route.0", log.find_last('o') else panic("it ends with bo's commit"))
       }
     }
 

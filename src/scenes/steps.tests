@@ -22,12 +22,18 @@ pub fn state_of(folder: Str) -> Text {
   outcome.stdout
 }
 
+// Starts a run, and only types its script once it has opened the route and `spoil` has been done.
+pub fn type_after(spoil: fn(), script: Str) -> HostProcess {
+  process = start_command("run hill")
+  wait(1s)
+  spoil()
+  process.type_text(script)
+  process
+}
+
 // Starts a run, and leaves it with version 2 written, and waiting for the disk to sync that.
 pub fn start_slow_commit() -> HostProcess {
-  writer = start_command("run hill")
-  wait(1s)
-  set_disk_fault(:slow(10s))
-  writer.type_text("bo: begin\nbo: remove a\nbo: commit\n")
+  writer = type_after(() => set_disk_fault(:slow(10s)), "bo: begin\nbo: remove a\nbo: commit\n")
   wait(1s)
   writer
 }
