@@ -133,6 +133,7 @@ test "a save into a folder that was replaced says just once that it's in doubt" 
   })
 }
 
+// Each simulated fault has a cause to give. The test above has the failure that has none.
 test "whatever fails, a save tells its fate once, and then only a reason" with scenarios {
   fates = ["wasn't saved", "may or may not have been saved", "was saved, but couldn't be counted"]
   with_route(() => {
@@ -140,11 +141,6 @@ test "whatever fails, a save tells its fate once, and then only a reason" with s
     complaint = outcome.stderr.cut_text("walk: version 2 ").1 else return
     (fate, reason) = complaint.trim().cut_text(": ")
     expect fates.has(fate)
-    match reason {
-      some(why) => {
-        expect not why.is_blank() and not fates.any(told => why.contains(told))
-      }
-      none => { expect fate == "may or may not have been saved" }
-    }
+    expect reason is some(why) and not why.is_blank() and not fates.any(told => why.contains(told))
   })
 }

@@ -75,15 +75,9 @@ test "a route can be read from a disk that can't sync, with a warning" with scen
   })
 }
 
-test "a reader isn't turned away while a run recovers from a kill" with scenarios {
-  with_route(() => {
-    kill_amid_commit()
-    check_concurrent("show hill", "run hill", reads: ["history hill"])
-  })
-}
-
 test "however the last run ended, a reader and a run never turn each other away" with scenarios {
-  script = "cy: begin\ncy: insert y at end\ncy: commit\n"
+  // With no script, the run only recovers.
+  script = each("", "cy: begin\ncy: insert y at end\ncy: commit\n")
   reader = each("show hill", "history hill", "labels hill")
   (first, second) = each((reader, "run hill"), ("run hill", reader))
   with_route(() => {
