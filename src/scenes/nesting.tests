@@ -1,6 +1,8 @@
-// A route whose folder holds another route.
-import server/scenarios { CommandResult, check_concurrent, power_loss, remove_file, run_command }
-import ../main { expect_refusal, setup, with_machine }
+// A route whose folder holds other files, or another route.
+import server/scenarios {
+  CommandResult, check_concurrent, power_loss, remove_file, run_command, write_file,
+}
+import ../main { expect_refusal, expect_run, setup, with_machine }
 import ./folders { files_in }
 import ./steps { commit_by, parking, state_of }
 
@@ -11,6 +13,31 @@ fn commit_to(folder: Str, stop: Str) -> CommandResult {
 fn expect_only(stop: Str, folder: Str) {
   expect run_command("show {folder}")
     == CommandResult { stdout: "version 1: 1 stop\n  1. {stop}\n" }
+}
+
+test "a route can be created among other files" with scenarios {
+  with_machine(() => {
+    write_file("hill/notes.txt", "Mind the dog.\n")
+    expect_refusal(run_command("history hill"), "there is no route in that folder")
+    expect_run(
+      """
+        ann: begin; ann: insert end at end; ann: insert through before end
+        ann: move through after end; ann: commit; history
+        """,
+      exit_code: 0,
+      stdout: """
+        ann: began at version 0
+        ann: will insert "end" between the start and the end
+        ann: will insert "through" between the start and "end"
+        ann: will move "through" from between the start and "end" to between "end" and the end
+        ann: committed version 1
+        version 1 by ann
+          insert "end" between the start and the end
+          insert "through" between the start and "end"
+          move "through" from between the start and "end" to between "end" and the end
+        """,
+    )
+  })
 }
 
 test "a route can be created around one called from" with scenarios {
