@@ -3,8 +3,9 @@
 must only panic explicitly
 
 import ./drafts { Commit, Draft, Parked, is_valid, order_after }
-import ./edits { Conflict, Edit, all_edited, all_hold, kept }
+import ./edits { Conflict, Edit, all_hold, kept }
 import ./order { has_no_repeats }
+import ./rebasing { Refusal, are_dropped, rebase }
 import ./records { Counts, Record, applies, can_replay, history_of, parked_by }
 import ./route { Route, Stop }
 
@@ -59,42 +60,6 @@ pub type Misuse =
 pub type DamagedWork {}
 
 pub type Outcome = committed(version: Size) | unchanged | refused(Refusal)
-
-// One of a transaction's edits that doesn't apply to the latest route.
-pub data Refusal { change: Edit, conflict: Conflict }
-
-// True if this names the first of the edits that doesn't hold in the latest walk, and something
-// that it relies on, which held in the snapshot and doesn't now.
-pub spec fn Refusal.is_right(self, snapshot: [Stop], latest: [Stop], changes: [Edit]) -> Bool {
-  @conflict.concerns(@change) and @conflict.arose(snapshot, latest) and any at in 0..changes.size {
-    changes[at] == @change
-      and all_hold(latest, changes[..at])
-      and not edits.holds(all_edited(latest, changes[..at]), @change)
-  }
-}
-
-// True if these are the edits that aren't kept, in order, each with something that it relies on and
-// that's wanting in the walk that it was judged on.
-pub spec fn are_dropped(refusals: [Refusal], latest: [Stop], changes: [Edit]) -> Bool {
-  last = changes.last() else return refusals.is_empty()
-  earlier = changes[..changes.size - 1]
-  walk = all_edited(latest, kept(latest, earlier))
-  if edits.holds(walk, last) { return are_dropped(refusals, latest, earlier) }
-
-  refusal = refusals.last() else return false
-  refusal.change == last
-    and refusal.conflict.concerns(last)
-    and refusal.conflict.is_true_of(walk)
-    and are_dropped(refusals[..refusals.size - 1], latest, earlier)
-}
-
-// An update takes nothing from a transaction that could have committed.
-pub proof fn nothing_is_dropped(latest: [Stop], changes: [Edit]) {
-  require all_hold(latest, changes)
-  claim kept(latest, changes) == changes and are_dropped([], latest, changes)
-
-  if not changes.is_empty() { nothing_is_dropped(latest, changes[..changes.size - 1]) }
-}
 
 pub spec fn spares_other_sessions(was: Store, now: Store, session: Text) -> Bool {
   every other: Text {
@@ -301,43 +266,7 @@ pub fn Store.update(edit self, session: Text) -> List<Refusal> {
   claim @history == old @history and spares_other_sessions(old self, self, session)
 
   edit draft = @open.get(session) else fail Misuse.not_open
-  keep_what_holds(edit draft, @history)
-}
-
-// Like `rebase`, but goes on past an edit that doesn't apply.
-fn keep_what_holds(edit draft: Draft, history: [Commit]) -> List<Refusal> {
-  proved require is_valid(history) and draft.follows(history)
-  spec latest = order_after(history)
-  claim draft.follows(history) and draft.base == history.size
-  claim draft.changes == kept(latest, old draft.changes)
-  claim are_dropped(result, latest, old draft.changes)
-  claim draft.changes.size + result.size == (old draft).changes.size
-
-  if draft.base == history.size {
-    proof nothing_is_dropped(latest, draft.changes)
-    return []
-  }
-
-  changes = draft.changes
-  draft.reset(history, history.size)
-  var dropped = List<Refusal>()
-  for done, change in changes {
-    invariant draft.follows(history) and draft.base == history.size
-
-    // Each edit so far is either in the draft or among those that were dropped.
-    invariant draft.changes == kept(latest, changes[..done])
-    invariant are_dropped(dropped, latest, changes[..done])
-    invariant draft.changes.size + dropped.size == done
-
-    draft.apply(change) catch conflict {
-      spec snapshot = order_after(history[..old draft.base])
-      proof drafts.valid_up_to(history, old draft.base)
-      proof edits.conflict_is_true(snapshot, draft.route.order(), changes, done, conflict)
-      dropped.push(Refusal { change, conflict })
-    }
-  }
-
-  dropped
+  rebase(edit draft, @history, on_conflict: :skip)
 }
 
 pub fn Store.abort(edit self, session: Text) {
@@ -377,10 +306,12 @@ pub fn Store.commit(edit self, session: Text) -> Outcome {
 
   var draft = @open.swap_remove(session) else fail Misuse.not_open
   commit = Commit { author: session, changes: draft.changes }
-  refusal = rebase(edit draft, @history)
+
+  // The edits are tried on the draft first, so that a refused commit doesn't disturb even a label.
+  refusals = rebase(edit draft, @history, on_conflict: :stop)
   @spare.push(draft)
 
-  if refusal is some(reason) { return :refused(reason) }
+  if refusals.first() is some(refusal) { return :refused(refusal) }
   if commit.changes.is_empty() {
     @end_parked(session)
     return :unchanged
@@ -389,38 +320,6 @@ pub fn Store.commit(edit self, session: Text) -> Outcome {
   // Edits that apply to a copy of the head apply to the head.
   @perform(:commit(commit)) catch _ { never }
   :committed(@version())
-}
-
-// Makes a draft's edits again, on the latest version. Trying them there and not on the head means
-// that a refused commit doesn't disturb even a label.
-fn rebase(edit draft: Draft, history: [Commit]) -> Refusal? {
-  proved require is_valid(history) and draft.follows(history)
-  claim (result is none) == all_hold(order_after(history), old draft.changes)
-  spec snapshot = order_after(history[..old draft.base])
-  claim if result is some(refusal) {
-    refusal.is_right(snapshot, order_after(history), old draft.changes)
-  }
-
-  claim draft.follows(history)
-
-  if draft.base == history.size { return none }
-
-  changes = draft.changes
-  draft.reset(history, history.size)
-  for done, change in changes {
-    invariant draft.follows(history)
-      and draft.base == history.size
-      and draft.changes == changes[..done]
-
-    proof edits.one_more_edit(order_after(history), changes, done)
-    draft.apply(change) catch conflict {
-      proof drafts.valid_up_to(history, old draft.base)
-      proof edits.conflict_is_real(snapshot, order_after(history), changes, done, conflict)
-      return Refusal { change, conflict }
-    }
-  }
-
-  none
 }
 
 // Does one step of background work, which relabels one crowded stretch. Returns false if there was

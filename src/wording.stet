@@ -1,9 +1,10 @@
 // Puts routes, edits and conflicts into words.
 import ./drafts { Commit, Draft, Parked }
 import ./edits { Conflict, Edit, Gap, Stretch }
+import ./rebasing { Refusal }
 import ./requests { BadRequest }
 import ./route { Route, Stop }
-import ./store { Misuse, Refusal }
+import ./store { Misuse }
 
 pub fn walk(heading: Str, stops: [Stop]) -> Text {
   var text = "{heading}: {stops.size.with_noun("stop")}\n"
