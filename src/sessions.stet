@@ -5,7 +5,9 @@ import ./edits { Conflict, Edit, all_hold, holds, kept }
 import ./rebasing { Refusal }
 import ./requests { BadRequest, asks_for }
 import ./script { Action, Query, SyntaxError }
-import ./store { DamagedWork, Misuse, Store, spares_all_but_relief, spares_other_sessions }
+import ./store {
+  DamagedWork, Misuse, Store, is_parked_whole, spares_all_but_relief, spares_other_sessions,
+}
 import ./wording
 
 part proofs/sessions

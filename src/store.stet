@@ -9,6 +9,8 @@ import ./rebasing { Refusal, are_dropped, rebase }
 import ./records { Counts, Record, applies, can_replay, history_of, parked_by }
 import ./route { Route, Stop }
 
+part proofs/store
+
 pub type Store {
   pub readonly head: Route,
   pub readonly history: List<Commit> = [],
@@ -16,6 +18,9 @@ pub type Store {
 
   // Each session's work as it was last parked, which stays here while it's resumed.
   pub readonly parked: Map<Text, Parked> = Map(),
+
+  // How many `park` and `unpark` records there have ever been, so a handover can add two. A commit
+  // adds none, even if it ends parked work, since its version is counted.
   parkings: Size = 0,
 
   // Stops that a commit left crowded, and that the background relabeling hasn't looked at yet.
@@ -61,39 +66,11 @@ pub type DamagedWork {}
 
 pub type Outcome = committed(version: Size) | unchanged | refused(Refusal)
 
-pub spec fn spares_other_sessions(was: Store, now: Store, session: Text) -> Bool {
-  every other: Text {
-    other == session
-      or (identical(now.open.get(other), was.open.get(other))
-        and now.parked.get(other) == was.parked.get(other))
-  }
-}
-
-// True if all that has changed for other sessions is the relief's parked work.
-pub spec fn spares_all_but_relief(was: Store, now: Store, session: Text, relief: Text) -> Bool {
-  every other: Text {
-    other == session
-      or (identical(now.open.get(other), was.open.get(other))
-        and (other == relief or now.parked.get(other) == was.parked.get(other)))
-  }
-}
-
 pub fn Store.new() -> Store { Store { head: Route.new() } }
 
 pub fn Store.version(self) -> Size { @history.size }
 
 pub fn Store.counts(self) -> Counts { Counts { versions: @version(), parkings: @parkings } }
-
-// True unless parked work has changed with nothing in the counts to show for it.
-pub spec fn Store.has_counted_parking_since(self, was: Store) -> Bool {
-  @counts() != was.counts() or identical(@parked, was.parked)
-}
-
-// True if replaying just the saved records would give every version, and just this parked work.
-pub spec fn Store.has_saved_all_work(self) -> Bool {
-  history_of(@saved) == @history
-    and every session: Text { parked_by(@saved, session) == @parked.get(session) }
-}
 
 pub fn Store.stops_at(self, version: Size) -> List<Stop> {
   claim succeeds == (version <= @history.size)
@@ -127,103 +104,6 @@ pub fn Store.begin(edit self, session: Text, version: Size) {
 
   draft = @draft_at(version)
   @open[session] = draft
-}
-
-// Closes a session's transaction, and keeps it in place of what the session had parked.
-pub fn Store.park(edit self, session: Text) {
-  claim succeeds == (old @open).has(session) and not @open.has(session)
-  claim @has_counted_parking_since(old self)
-  claim if (old @open).get(session) is some(was) {
-    @parked.get(session) is some(now)
-      and now.base == was.base
-      and now.changes == was.changes
-      and now.fits(@history)
-  } else {
-    identical(@parked, old @parked)
-  }
-
-  claim @history == old @history and spares_other_sessions(old self, self, session)
-
-  @park_as(session, owner: session)
-}
-
-// Closes a session's transaction, parks it for its relief, and ends what the session had parked.
-pub fn Store.hand_over(edit self, session: Text, relief: Text) {
-  claim succeeds
-    == ((old @open).has(session) and not (old @open).has(relief) and not (old @parked).has(relief))
-  claim if fails { identical(self, old self) }
-  claim @has_counted_parking_since(old self)
-  claim if succeeds { not @open.has(session) and not @parked.has(session) }
-  claim if succeeds and (old @open).get(session) is some(was) {
-    @parked.get(relief) is some(now)
-      and now.base == was.base
-      and now.changes == was.changes
-      and now.fits(@history)
-  }
-
-  claim @history == old @history and spares_all_but_relief(old self, self, session, relief)
-
-  if not @open.has(session) { fail Misuse.not_open }
-  if @parked.has(relief) { fail Misuse.relief_has_parked_work(relief) }
-
-  // The end of the relief's own transaction would take the parked work with it.
-  if @open.has(relief) { fail Misuse.relief_is_open(relief) }
-
-  // Both records go into the next save's one entry, so no crash can come between them.
-  @park_as(session, owner: relief)
-  @end_parked(session)
-}
-
-fn Store.park_as(edit self, session: Text, owner: Text) {
-  draft = @open.swap_remove(session) else fail Misuse.not_open
-  work = Parked { base: draft.base, changes: draft.changes }
-  @spare.push(draft)
-  @perform(:park(owner, work)) catch _ { never }
-}
-
-// Parked edits are checked here and not as they're loaded, so only their own session pays for
-// going back to their snapshot.
-pub fn Store.resume(edit self, session: Text) {
-  claim succeeds
-    == (not (old @open).has(session) and @parked.get(session) is some(was) and was.fits(@history))
-  claim if fails { identical(@open, old @open) }
-  claim if succeeds {
-    @open.get(session) is some(now)
-      and now.base == @parked[session].base
-      and now.changes == @parked[session].changes
-  }
-
-  claim @history == old @history and spares_other_sessions(old self, self, session)
-
-  if @open.has(session) { fail Misuse.already_open }
-  work = @parked.get(session) else fail Misuse.nothing_parked
-  if work.base > @version() { fail DamagedWork {} }
-
-  var draft = @draft_at(work.base)
-  for done, change in work.changes {
-    invariant draft.follows(@history)
-      and draft.base == work.base
-      and draft.changes == work.changes[..done]
-
-    proof edits.one_more_edit(order_after(@history[..work.base]), work.changes, done)
-    draft.apply(change) catch _ { fail DamagedWork {} }
-  }
-
-  @open[session] = draft
-}
-
-fn Store.draft_at(edit self, version: Size) -> Draft {
-  proved require version <= @history.size
-
-  var draft = @spare.pop() else Draft.new(@version(), @head)
-  draft.reset(@history, version)
-  draft
-}
-
-fn Store.end_parked(edit self, session: Text) {
-  if @parked.has(session) {
-    @perform(:unpark(session)) catch _ { never }
-  }
 }
 
 // Edits a session's own snapshot. Fails with a Conflict if the edit doesn't even apply to that.
@@ -322,6 +202,94 @@ pub fn Store.commit(edit self, session: Text) -> Outcome {
   :committed(@version())
 }
 
+// Closes a session's transaction, and keeps it in place of what the session had parked.
+pub fn Store.park(edit self, session: Text) {
+  claim succeeds == (old @open).has(session) and not @open.has(session)
+  claim @has_counted_parking_since(old self)
+  claim if succeeds {
+    is_parked_whole(old self, self, session, owner: session)
+  } else {
+    identical(@parked, old @parked)
+  }
+
+  claim @history == old @history and spares_other_sessions(old self, self, session)
+
+  @park_as(session, owner: session)
+}
+
+// Closes a session's transaction, parks it for its relief, and ends what the session had parked.
+pub fn Store.hand_over(edit self, session: Text, relief: Text) {
+  claim succeeds
+    == ((old @open).has(session) and not (old @open).has(relief) and not (old @parked).has(relief))
+  claim if fails { identical(self, old self) }
+  claim @has_counted_parking_since(old self)
+  claim if succeeds { not @open.has(session) and not @parked.has(session) }
+  claim if succeeds { is_parked_whole(old self, self, session, owner: relief) }
+  claim @history == old @history and spares_all_but_relief(old self, self, session, relief)
+
+  if not @open.has(session) { fail Misuse.not_open }
+  if @parked.has(relief) { fail Misuse.relief_has_parked_work(relief) }
+
+  // The end of the relief's own transaction would take the parked work with it.
+  if @open.has(relief) { fail Misuse.relief_is_open(relief) }
+
+  // Both records go into the next save's one entry, so no crash can come between them.
+  @park_as(session, owner: relief)
+  @end_parked(session)
+}
+
+fn Store.park_as(edit self, session: Text, owner: Text) {
+  draft = @open.swap_remove(session) else fail Misuse.not_open
+  work = Parked { base: draft.base, changes: draft.changes }
+  @spare.push(draft)
+  @perform(:park(owner, work)) catch _ { never }
+}
+
+// Parked edits are checked here and not as they're loaded, so only their own session pays for
+// going back to their snapshot.
+pub fn Store.resume(edit self, session: Text) {
+  claim succeeds
+    == (not (old @open).has(session) and @parked.get(session) is some(was) and was.fits(@history))
+  claim if fails { identical(@open, old @open) }
+  claim if succeeds {
+    @open.get(session) is some(now)
+      and now.base == @parked[session].base
+      and now.changes == @parked[session].changes
+  }
+
+  claim @history == old @history and spares_other_sessions(old self, self, session)
+
+  if @open.has(session) { fail Misuse.already_open }
+  work = @parked.get(session) else fail Misuse.nothing_parked
+  if work.base > @version() { fail DamagedWork {} }
+
+  var draft = @draft_at(work.base)
+  for done, change in work.changes {
+    invariant draft.follows(@history)
+      and draft.base == work.base
+      and draft.changes == work.changes[..done]
+
+    proof edits.one_more_edit(order_after(@history[..work.base]), work.changes, done)
+    draft.apply(change) catch _ { fail DamagedWork {} }
+  }
+
+  @open[session] = draft
+}
+
+fn Store.draft_at(edit self, version: Size) -> Draft {
+  proved require version <= @history.size
+
+  var draft = @spare.pop() else Draft.new(@version(), @head)
+  draft.reset(@history, version)
+  draft
+}
+
+fn Store.end_parked(edit self, session: Text) {
+  if @parked.has(session) {
+    @perform(:unpark(session)) catch _ { never }
+  }
+}
+
 // Does one step of background work, which relabels one crowded stretch. Returns false if there was
 // none to do.
 pub fn Store.relabel_next(edit self) -> Bool {
@@ -369,6 +337,8 @@ pub fn Store.replay(edit self, take more: List<Record>) {
     }
 
     @perform(record)
+
+    // That listed the record as unsaved. It came from the log, so it mustn't be written again.
     _ = @take_unsaved()
   }
 }

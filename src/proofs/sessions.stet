@@ -78,15 +78,6 @@ pub spec fn is_parked_as_asked(
   }
 }
 
-// True if the owner's parked work is the transaction that the session had open, and can be resumed.
-pub spec fn is_parked_whole(was: Store, now: Store, name: Text, owner: Text) -> Bool {
-  was.open.get(name) is some(closed)
-    and now.parked.get(owner) is some(work)
-    and work.base == closed.base
-    and work.changes == closed.changes
-    and work.fits(now.history)
-}
-
 // True if each other session that had any work, open or parked, has just what it had.
 pub spec fn disturbs_nobody(was: Store, now: Store, name: Text) -> Bool {
   opaque
