@@ -6,7 +6,8 @@ import ./rebasing { Refusal }
 import ./requests { BadRequest, asks_for }
 import ./script { Action, Query, SyntaxError }
 import ./store {
-  DamagedWork, Misuse, Store, is_parked_whole, spares_all_but_relief, spares_other_sessions,
+  DamagedWork, Misuse, Store, has_work, is_parked_whole, spares_all_but_relief,
+  spares_other_sessions,
 }
 import ./wording
 
@@ -30,17 +31,13 @@ pub fn run_line(edit store: Store, line: [u8]) -> Reply {
   claim if script.parse(line) fails _ { fails }
   claim if script.parse(line) returns :session(name, action) {
     succeeds == can_act(old store, name, action)
-      and disturbs_nobody(old store, store, name)
-      and if succeeds and action is :hand_over(relief) and not has_work(old store, relief) {
-        spares_all_but_relief(old store, store, name, relief)
-      } else {
-        spares_other_sessions(old store, store, name)
-      }
+      and spares_others(old store, store, name, action)
       and if succeeds {
         is_open_as_asked(old store, store, name, action, result.lost_work)
           and is_parked_as_asked(old store, store, name, action, result.lost_work)
           and is_committed_as_asked(old store, store, name, action, result.lost_work)
-          and (result.mistake is not none) == is_refused_handover(old store, action)
+          and (result.mistake is not none)
+            == (action is :hand_over(relief) and has_work(old store, relief))
       } else {
         is_left_alone(old store, store, name, action)
       }
@@ -124,13 +121,7 @@ fn act(edit store: Store, session: Text, action: Action) -> Reply {
   claim store.saved == (old store).saved and (old store).history.is_prefix_of(store.history)
   claim store.has_counted_parking_since(old store)
   claim succeeds == can_act(old store, session, action)
-  claim disturbs_nobody(old store, store, session)
-  claim if succeeds and action is :hand_over(relief) and not has_work(old store, relief) {
-    spares_all_but_relief(old store, store, session, relief)
-  } else {
-    spares_other_sessions(old store, store, session)
-  }
-
+  claim spares_others(old store, store, session, action)
   claim if succeeds {
     is_open_as_asked(old store, store, session, action, result.lost_work)
   }
@@ -144,7 +135,7 @@ fn act(edit store: Store, session: Text, action: Action) -> Reply {
   }
 
   claim if succeeds {
-    (result.mistake is not none) == is_refused_handover(old store, action)
+    (result.mistake is not none) == (action is :hand_over(relief) and has_work(old store, relief))
   }
 
   claim if fails { is_left_alone(old store, store, session, action) }
@@ -170,17 +161,11 @@ fn act(edit store: Store, session: Text, action: Action) -> Reply {
       heading = "version {draft.base} with {draft.changes.size.with_noun("edit")}"
       wording.walk(heading, draft.route.stops())
     }
-    :park => park(edit store, session)
-    :hand_over(relief) => {
-      store.hand_over(session, relief) catch refusal {
-        // The mistake will end the run, and with it any edits that aren't parked. If there's no
-        // transaction to hand over, the park fails for the same reason.
-        text = park(edit store, session)
-        return Reply { text, mistake: Mistake { message: wording.misuse(refusal) } }
-      }
-
-      "parked {wording.work(store.parked[relief])} for {relief}\n"
+    :park => {
+      store.park(session)
+      "parked {wording.work(store.parked[session])}\n"
     }
+    :hand_over(relief) => return hand_over(edit store, session, relief)
     :resume => {
       store.resume(session)
       "resumed {wording.work(store.parked[session])}\n"
@@ -205,9 +190,14 @@ fn act(edit store: Store, session: Text, action: Action) -> Reply {
   Reply { text }
 }
 
-fn park(edit store: Store, session: Text) -> Text {
-  store.park(session)
-  "parked {wording.work(store.parked[session])}\n"
+fn hand_over(edit store: Store, session: Text, relief: Text) -> Reply {
+  match store.hand_over(session, relief) {
+    :handed_over => Reply { text: "parked {wording.work(store.parked[relief])} for {relief}\n" }
+    :refused(reason) => Reply {
+      text: "parked {wording.work(store.parked[session])}\n",
+      mistake: Mistake { message: wording.refused_handover(relief, reason) },
+    }
+  }
 }
 
 fn update(edit store: Store, session: Text) -> Reply {

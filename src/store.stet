@@ -57,14 +57,15 @@ pub type Misuse =
   | not_open
   | has_parked_work
   | nothing_parked
-  | relief_has_parked_work(relief: Text)
-  | relief_is_open(relief: Text)
   | no_such_version(asked: Size, latest: Size)
 
 // Parked work that doesn't apply to its own snapshot, which only a damaged log can hold.
 pub type DamagedWork {}
 
 pub type Outcome = committed(version: Size) | unchanged | refused(Refusal)
+
+pub type Handover = handed_over | refused(ReliefWork)
+pub type ReliefWork = parked | open
 
 pub fn Store.new() -> Store { Store { head: Route.new() } }
 
@@ -218,24 +219,38 @@ pub fn Store.park(edit self, session: Text) {
 }
 
 // Closes a session's transaction, parks it for its relief, and ends what the session had parked.
-pub fn Store.hand_over(edit self, session: Text, relief: Text) {
-  claim succeeds
-    == ((old @open).has(session) and not (old @open).has(relief) and not (old @parked).has(relief))
+// If the relief has work, this is a plain park, so that no edit is lost.
+pub fn Store.hand_over(edit self, session: Text, relief: Text) -> Handover {
+  claim succeeds == (old @open).has(session) and not @open.has(session)
   claim if fails { identical(self, old self) }
-  claim @has_counted_parking_since(old self)
-  claim if succeeds { not @open.has(session) and not @parked.has(session) }
-  claim if succeeds { is_parked_whole(old self, self, session, owner: relief) }
-  claim @history == old @history and spares_all_but_relief(old self, self, session, relief)
+  claim @history == old @history and @has_counted_parking_since(old self)
+  claim if succeeds and has_work(old self, relief) {
+    result is :refused(_)
+      and is_parked_whole(old self, self, session, owner: session)
+      and spares_other_sessions(old self, self, session)
+  }
 
-  if not @open.has(session) { fail Misuse.not_open }
-  if @parked.has(relief) { fail Misuse.relief_has_parked_work(relief) }
+  claim if succeeds and not has_work(old self, relief) {
+    result is :handed_over
+      and is_parked_whole(old self, self, session, owner: relief)
+      and not @parked.has(session)
+      and spares_all_but_relief(old self, self, session, relief)
+  }
 
-  // The end of the relief's own transaction would take the parked work with it.
-  if @open.has(relief) { fail Misuse.relief_is_open(relief) }
+  if @relief_work(relief) is some(work) {
+    @park(session)
+    return :refused(work)
+  }
 
   // Both records go into the next save's one entry, so no crash can come between them.
   @park_as(session, owner: relief)
   @end_parked(session)
+  :handed_over
+}
+
+// An open transaction counts, since its end would take what was handed over with it.
+fn Store.relief_work(self, relief: Text) -> ReliefWork? {
+  if @parked.has(relief) { :parked } else if @open.has(relief) { :open } else { none }
 }
 
 fn Store.park_as(edit self, session: Text, owner: Text) {

@@ -4,7 +4,7 @@ import ./edits { Conflict, Edit, Gap, Stretch }
 import ./rebasing { Refusal }
 import ./requests { BadRequest }
 import ./route { Route, Stop }
-import ./store { Misuse }
+import ./store { Misuse, ReliefWork }
 
 pub fn walk(heading: Str, stops: [Stop]) -> Text {
   var text = "{heading}: {stops.size.with_noun("stop")}\n"
@@ -75,10 +75,14 @@ pub fn misuse(reason: Misuse) -> Text {
     :not_open => "this session has to begin a transaction first"
     :has_parked_work => "this session has parked work, so it has to resume"
     :nothing_parked => "this session has nothing parked"
-    :relief_has_parked_work(relief) =>
-      "{relief} already has parked work, so nothing was handed over"
-    :relief_is_open(relief) => "{relief} has a transaction open, so nothing was handed over"
     :no_such_version(asked, latest) => "there is no version {asked}: the latest is {latest}"
+  }
+}
+
+pub fn refused_handover(relief: Str, reason: ReliefWork) -> Text {
+  match reason {
+    :parked => "{relief} already has parked work, so nothing was handed over"
+    :open => "{relief} has a transaction open, so nothing was handed over"
   }
 }
 

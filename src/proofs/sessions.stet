@@ -17,12 +17,14 @@ pub spec fn can_act(store: Store, name: Text, action: Action) -> Bool {
   }
 }
 
-pub spec fn has_work(store: Store, name: Text) -> Bool {
-  store.open.has(name) or store.parked.has(name)
-}
-
-pub spec fn is_refused_handover(store: Store, action: Action) -> Bool {
-  action is :hand_over(relief) and has_work(store, relief)
+// True if no other session's work has changed, except that a relief who had none may now have some.
+pub spec fn spares_others(was: Store, now: Store, name: Text, action: Action) -> Bool {
+  opaque
+  if action is :hand_over(relief) and was.open.has(name) and not has_work(was, relief) {
+    spares_all_but_relief(was, now, name, relief)
+  } else {
+    spares_other_sessions(was, now, name)
+  }
 }
 
 // True if the session's transaction has begun, changed or ended just as the action says.
@@ -75,17 +77,6 @@ pub spec fn is_parked_as_asked(
     :abort => not now.parked.has(name)
     :commit if not lost_work => not now.parked.has(name)
     else => now.parked.get(name) == was.parked.get(name)
-  }
-}
-
-// True if each other session that had any work, open or parked, has just what it had.
-pub spec fn disturbs_nobody(was: Store, now: Store, name: Text) -> Bool {
-  opaque
-  every other: Text {
-    if other != name and has_work(was, other) {
-      identical(now.open.get(other), was.open.get(other))
-        and now.parked.get(other) == was.parked.get(other)
-    }
   }
 }
 

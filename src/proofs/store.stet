@@ -1,6 +1,10 @@
 // What a step may do to a store, in the terms that the claims use.
 part of store
 
+pub spec fn has_work(store: Store, name: Text) -> Bool {
+  store.open.has(name) or store.parked.has(name)
+}
+
 pub spec fn spares_other_sessions(was: Store, now: Store, session: Text) -> Bool {
   every other: Text {
     other == session
