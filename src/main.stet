@@ -91,16 +91,14 @@ fn run_script(folder: Path, take input: io.Reader) -> Exit {
 
     number += 1
     saved_counts = store.counts()
-    reply = sessions.run_line(edit store, line) catch sessions.Mistake(mistake) {
-      fail BadLine { number, message: mistake.message }
-    }
+    reply = sessions.run_line(edit store, line)
 
     // A commit or a change to parked work has to be saved before it's reported. New labels wait to
     // be saved with one, so that relabeling has no write of its own that could fail while
     // transactions are open.
     if store.counts() != saved_counts { log.save(edit store) }
     print_reply(store, reply)
-    if reply.mistake is some(mistake) { fail BadLine { number, message: mistake.message } }
+    if reply.mistake is some(message) { fail BadLine { number, message } }
 
     lost_work = lost_work or reply.lost_work
     _ = store.relabel_next()

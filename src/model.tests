@@ -258,7 +258,7 @@ fn Trial.update(edit self, name: Text, edit session: Session) {
   counts = "kept {edits(session.changes.size)}, dropped {edits(reasons.size)}"
   reply = sessions.run_line(edit @store, "{name}: update")
   expect reply.text == "{name}: updated to version {version}: {counts}\n{reasons.join("")}"
-  expect reply.lost_work == (reasons.size > 0)
+  expect reply.lost_work == (reasons.size > 0) and reply.mistake is none
 }
 
 fn edits(count: Int) -> Text {

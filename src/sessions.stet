@@ -15,37 +15,36 @@ part proofs/sessions
 
 pub data Reply {
   text: Text = "",
-  lost_work: Bool = false,   // Edits were dropped without the script asking for that.
-  mistake: Mistake? = none,  // This stops the script, once what the line did is saved and printed.
+  lost_work: Bool = false,  // Edits were dropped without the script asking for that.
+  mistake: Text? = none,    // This stops the script, once what the line did is saved and printed.
 }
 
-// A line that can't be carried out.
-pub data Mistake { message: Text }
-
+// A mistake comes back in the reply. This fails only if the store's parked work is damaged.
 pub fn run_line(edit store: Store, line: [u8]) -> Reply {
   claim store.saved == (old store).saved and (old store).history.is_prefix_of(store.history)
   claim store.has_counted_parking_since(old store)
 
   // A session's line does just what it says, and touches no work that another session has. No other
   // line touches anyone's, or makes a version.
-  claim if script.parse(line) fails _ { fails }
+  claim if script.parse(line) fails _ { succeeds and result.is_only_a_mistake() }
   claim if script.parse(line) returns :session(name, action) {
-    succeeds == can_act(old store, name, action)
-      and spares_others(old store, store, name, action)
-      and if succeeds {
-        is_open_as_asked(old store, store, name, action, result.lost_work)
+    spares_others(old store, store, name, action)
+      and if can_act(old store, name, action) {
+        succeeds
+          and is_open_as_asked(old store, store, name, action, result.lost_work)
           and is_parked_as_asked(old store, store, name, action, result.lost_work)
           and is_committed_as_asked(old store, store, name, action, result.lost_work)
           and (result.mistake is not none)
             == (action is :hand_over(relief) and has_work(old store, relief))
       } else {
-        is_left_alone(old store, store, name, action)
+        (fails or result.is_only_a_mistake()) and is_left_alone(old store, store, name, action)
       }
   } else {
     store.history == (old store).history
       and identical(store.open, (old store).open)
       and identical(store.parked, (old store).parked)
-      and (fails or result.mistake is none)
+      and succeeds
+      and (result.mistake is none or result.is_only_a_mistake())
   }
 
   // Whatever comes of a handover, the giver's edits are parked for one of the two, and so outlast
@@ -58,7 +57,7 @@ pub fn run_line(edit store: Store, line: [u8]) -> Reply {
   }
 
   dispatch(edit store, line) catch failure {
-    message: Text = match failure {
+    mistake: Text = match failure {
       SyntaxError(reason) => reason.message
       BadRequest(reason) => wording.bad_request(reason)
       Conflict(reason) => wording.conflict(reason)
@@ -66,7 +65,7 @@ pub fn run_line(edit store: Store, line: [u8]) -> Reply {
       DamagedWork(damage) => fail damage
     }
 
-    fail Mistake { message }
+    Reply { mistake }
   }
 }
 
@@ -195,7 +194,7 @@ fn hand_over(edit store: Store, session: Text, relief: Text) -> Reply {
     :handed_over => Reply { text: "parked {wording.work(store.parked[relief])} for {relief}\n" }
     :refused(reason) => Reply {
       text: "parked {wording.work(store.parked[session])}\n",
-      mistake: Mistake { message: wording.refused_handover(relief, reason) },
+      mistake: wording.refused_handover(relief, reason),
     }
   }
 }

@@ -1,9 +1,22 @@
 import ./helpers
 
+// Runs lines that hold no mistake, and returns what they print.
 fn run(edit store: Store, lines: Str) -> Text {
   var output = ""
-  for line in lines.split(';') { output.add(run_line(edit store, line).text) }
+  for line in lines.split(';') {
+    reply = run_line(edit store, line)
+    expect reply.mistake is none
+    output.add(reply.text)
+  }
+
   output
+}
+
+// Only the last of the lines may be a mistake.
+fn last_reply(edit store: Store, lines: Str) -> Reply {
+  (earlier, last) = lines.cut_last(';')
+  _ = run(edit store, earlier)
+  run_line(edit store, last else panic("there are several lines"))
 }
 
 fn store_of(names: Str) -> Store {
@@ -119,7 +132,7 @@ test "an update keeps the edits that hold, and reports the others in order" {
   _ = run(edit store, "ann: begin; ann: insert x after a; ann: remove d; ann: insert y after x")
   _ = run(edit store, "bo: begin; bo: insert z after a; bo: commit")
   reply = run_line(edit store, "ann: update")
-  expect reply.lost_work and reply.text == """
+  expect reply.lost_work and reply.mistake is none and reply.text == """
     ann: updated to version 2: kept 1 edit, dropped 2 edits
       wanted to insert "x" between "a" and "b"
       but now "a" is followed by "z", not "b"
@@ -218,7 +231,7 @@ test "a handover to a session that has work of its own is a mistake, after a pla
   var plain = copy store
   text = run(edit plain, "ann: park")
   expect run_line(edit store, "ann: park for bo")
-    == Reply { text, mistake: Mistake { message: "bo {reason}, so nothing was handed over" } }
+    == Reply { text, mistake: "bo {reason}, so nothing was handed over" }
   expect store.parked == plain.parked and store.unsaved == plain.unsaved
   expect store.open.keys() == plain.open.keys()
   for name, draft in plain.open { expect store.open[name].changes == draft.changes }
@@ -228,7 +241,8 @@ test "no other mistake in a handover parks anything" {
   var store = store_of("a")
   _ = run(edit store, "ann: begin; ann: remove a; bo: begin")
   line = each("ann: park for ' bo'", "ann: park for bo now", "ann: park for #2", "cy: park for bo")
-  expect run(edit store, line) fails Mistake(_)
+  reply = run_line(edit store, line)
+  expect reply.mistake is not none and reply.text == ""
   expect store.parked.is_empty()
 }
 
@@ -257,13 +271,13 @@ table Slip | line: Str                            | message: Str {
 test "each mistake is explained" {
   slip = each(Slip.all)
   var store = store_of("a b c")
-  expect run(edit store, "ann: begin; {slip.line}") fails Mistake(e) and e.message == slip.message
+  expect last_reply(edit store, "ann: begin; {slip.line}") == Reply { mistake: slip.message }
 }
 
 test "a move to between stops that are apart is told what the session's route has there" {
   var store = store_of("a b c d")
-  expect run(edit store, "ann: begin; ann: move b between a and d") fails Mistake(e)
-    and e.message == `"a" is followed by "b", not "d"`
+  expect last_reply(edit store, "ann: begin; ann: move b between a and d")
+    == Reply { mistake: `"a" is followed by "b", not "d"` }
 }
 
 test "a name can be pasted from a reply into a script" (picks: List<u8>) {
@@ -273,8 +287,8 @@ test "a name can be pasted from a reply into a script" (picks: List<u8>) {
   name.add(each(">", "\\", "\""))
 
   var store = Store.new()
-  _ = run_line(edit store, "ann: begin")
-  reply = run_line(edit store, "ann: insert {helpers.typed(name)} at end").text
+  _ = run(edit store, "ann: begin")
+  reply = run(edit store, "ann: insert {helpers.typed(name)} at end")
   pasted = reply.trim_prefix("ann: will insert ").trim_suffix(" between the start and the end\n")
   expect script.parse("ann: remove {pasted}") == :session("ann", :request(:remove(name)))
 }

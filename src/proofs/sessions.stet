@@ -17,6 +17,10 @@ pub spec fn can_act(store: Store, name: Text, action: Action) -> Bool {
   }
 }
 
+pub spec fn Reply.is_only_a_mistake(self) -> Bool {
+  @mistake is not none and @text.is_empty() and not @lost_work
+}
+
 // True if no other session's work has changed, except that a relief who had none may now have some.
 pub spec fn spares_others(was: Store, now: Store, name: Text, action: Action) -> Bool {
   opaque
