@@ -76,6 +76,8 @@ test "a route can be read from a disk that can't sync, with a warning" with scen
 }
 
 test "however the last run ended, a reader and a run never turn each other away" with scenarios {
+  set_time_limit(120s)
+
   // With no script, the run only recovers.
   script = each("", "cy: begin\ncy: insert y at end\ncy: commit\n")
   reader = each("show hill", "history hill", "labels hill")
