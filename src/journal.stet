@@ -6,14 +6,15 @@ import error
 import file_details
 import io
 import server/wal
+import ./cuts { check_none_lost }
 import ./records { Counts, Record, can_replay, history_of }
 import ./store { Store }
 import ./tally { Tally }
+import ./trouble { Fate, Subject, Trouble }
 
 const log_name = "route"
 const log_files: List<Text> = ["route.0", "route.1"]
 const queue_name = "route.queue"
-const no_route = "there is no route in that folder"
 
 // One entry of the log, which a crash leaves whole or not at all.
 data Batch { records: List<Record> }
@@ -21,8 +22,6 @@ data Batch { records: List<Record> }
 Batch is Bytes { is_saved = true }
 
 pub type Journal { folder: Path, log: wal.BlockingLog }
-
-pub data Trouble { message: Text }
 
 // What a folder held at one moment.
 data Contents { entries: List<List<u8>>, counted: Counts }
@@ -102,25 +101,23 @@ pub fn Journal.save(edit self, edit store: Store) {
   if records.is_empty() { return }
 
   is_parking = records.any(record => record.is_parking())
-  subject: Text = if is_parking { "the change to parked work" } else { "version {store.version()}" }
+  subject: Subject = if is_parking { :parking } else { :version(store.version()) }
 
   // The entry can be read as soon as it's written, but is taken back if its sync fails. So readers
   // are kept out until that's settled.
   (_turn, count) = (turn_to_save(@folder), Tally.open(@folder)) catch e {
-    fail Trouble { message: "{subject} wasn't saved: {e}" }
+    fail Trouble.save_failed(subject, :not_saved, "{e}")
   }
 
   @log.append(bytes.encode(Batch { records })) catch e {
-    fate = if e.had_no_effect() { "wasn't saved" } else { "may or may not have been saved" }
+    fate: Fate = if e.had_no_effect() { :not_saved } else { :in_doubt }
 
     // If the log knows of no cause, its message only repeats the fate.
-    reason = if e.cause is :unknown { "" } else { ": {e.operator_message()}" }
-    fail Trouble { message: "{subject} {fate}{reason}" }
+    reason: Text? = if e.cause is :unknown { none } else { e.operator_message() }
+    fail Trouble.save_failed(subject, fate, reason)
   }
 
-  count.set(store.counts()) catch e {
-    fail Trouble { message: "{subject} was saved, but couldn't be counted: {e}" }
-  }
+  count.set(store.counts()) catch e { fail Trouble.save_failed(subject, :not_counted, "{e}") }
 }
 
 // Loads a store without changing the folder, which a run may be using.
@@ -130,7 +127,7 @@ pub fn load(folder: Path) -> Store {
   Contents { entries, counted } = settled_contents(folder)
   var store = Store.new()
   for entry in take entries {
-    if not replay(edit store, entry) { fail Trouble { message: "the journal is damaged" } }
+    if not replay(edit store, entry) { fail Trouble.damaged }
   }
 
   check_none_lost(store.counts(), counted)
@@ -153,40 +150,17 @@ fn peek_at_counts(folder: Path) -> Counts? {
   found
 }
 
-fn check_none_lost(found: Counts, counted: Counts) {
-  claim succeeds == (found.versions >= counted.versions and found.parkings >= counted.parkings)
-
-  if loss(found, counted) is some(trouble) { fail trouble }
-}
-
-fn loss(found: Counts, counted: Counts) -> Trouble? {
-  (first, last) = (found.versions + 1, counted.versions)
-  lost: Text = if first < last {
-    "versions {first} to {last} are"
-  } else if first == last {
-    "version {last} is"
-  } else if found.parkings < counted.parkings {
-    "a change to parked work is"
-  } else {
-    return none
-  }
-
-  Trouble { message: "the route's history was cut short: {lost} missing" }
-}
-
 // Reads the folder at a moment when no save is under way. Saves wait for this, which is why it
 // leaves the slower work of replaying to its caller.
 fn settled_contents(folder: Path) -> Contents {
-  _turn = turn_to_read(folder) catch io.Error { reason: :missing, .. } {
-    fail Trouble { message: no_route }
-  }
+  _turn = turn_to_read(folder) catch io.Error { reason: :missing, .. } { fail Trouble.no_route }
 
   counted = tally.read(folder)
 
   // A run that starts after a kill rewrites the log, and a read that overlaps that has to be
   // redone.
   entries = backoff.retry(() => read_entries(folder), e => e.cause is :busy) catch e {
-    if e.cause is :missing { fail trouble_finding(folder, counted) }
+    if e.cause is :missing { check_never_written(folder, counted) }
     fail trouble_opening(e)
   }
 
@@ -245,19 +219,17 @@ fn replay(edit store: Store, entry: [u8]) -> Bool {
 }
 
 // The log can't be read without both of its files, but the one that's left may hold the history.
-fn trouble_finding(folder: Path, counted: Counts) -> Trouble {
-  match log_files.filter(name => not io.exists("{folder}/{name}")) {
-    [lost] => Trouble { message: "the route's file {lost} is missing" }
-    else => loss(Counts {}, counted) else Trouble { message: no_route }
-  }
+fn check_never_written(folder: Path, counted: Counts) {
+  missing = log_files.filter(name => not io.exists("{folder}/{name}"))
+  if missing is [name] { fail Trouble.missing_file(name) }
+
+  check_none_lost(Counts {}, counted)
 }
 
 fn trouble_opening(e: error.Error) -> Trouble {
-  message: Text = match e.cause {
-    :missing => no_route
-    :busy => "another run is using that folder"
-    else => e.operator_message()
+  match e.cause {
+    :missing => :no_route
+    :busy => :in_use
+    else => :open_failed(e.operator_message())
   }
-
-  Trouble { message }
 }

@@ -33,6 +33,6 @@ test "a log is refused if an entry can't be read, or doesn't apply to the route 
   )
 
   var store = Store.new()
-  expect load("hill") fails Trouble { .. }
-  expect Journal.open("hill", edit store) fails Trouble { .. }
+  expect load("hill") fails Trouble.damaged
+  expect Journal.open("hill", edit store) fails Trouble.open_failed(_)
 }

@@ -6,6 +6,7 @@ import ./journal { Journal }
 import ./script { Query }
 import ./sessions
 import ./store { Store }
+import ./trouble { Trouble }
 import ./wording
 
 // Keeps a delivery route, which several sessions can reorder at once.
@@ -57,9 +58,9 @@ fn main() -> u8 {
     return match failure {
       BadLine(line) => report(:mistake, "line {line.number}: {line.message}")
       store.Misuse(reason) => report(:mistake, wording.misuse(reason))
-      store.DamagedWork(_) => report(:trouble, "the journal is damaged")
+      store.DamagedWork(_) => report(:trouble, Trouble.damaged.message())
       io.Error(e) => report(:trouble, "{e}")
-      journal.Trouble(trouble) => report(:trouble, trouble.message)
+      Trouble(reason) => report(:trouble, reason.message())
     }
   }
 
