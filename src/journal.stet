@@ -7,14 +7,15 @@ import file_details
 import io
 import server/wal
 import ./cuts { check_none_lost }
+import ./layout { is_own_file, log_files, log_name }
 import ./records { Counts, Record, can_replay, history_of }
 import ./store { Store }
 import ./tally { Tally }
 import ./trouble { Fate, Subject, Trouble }
+import ./turns { turn_to_read, turn_to_save }
 
-const log_name = "route"
-const log_files: List<Text> = ["route.0", "route.1"]
-const queue_name = "route.queue"
+// What the library writes first in a log.
+const log_start = "\n"
 
 // One entry of the log, which a crash leaves whole or not at all.
 data Batch { records: List<Record> }
@@ -52,6 +53,22 @@ pub fn Journal.open(folder: Path, edit store: Store) -> Journal {
   Journal { folder, log }
 }
 
+// Counts the log's records without replaying them. Returns none if it can't be read as it is,
+// which opening it will either mend or explain.
+fn peek_at_counts(folder: Path) -> Counts? {
+  var found = Counts {}
+  wal.read(folder, log_name, entry => {
+    batch = bytes.try_decode<Batch>(entry) else return false
+    found.versions += batch.records.count(record => record is :commit(_))
+    found.parkings += batch.records.count(record => record.is_parking())
+    true
+  }) catch _ {
+    return none
+  }
+
+  found
+}
+
 // The log's library won't start an empty log beside certain names, such as from/route.0, which it
 // takes for a server's half-moved data. But it does start over a log whose first write was torn. So
 // if a new route's folder holds anything else, this writes the line feed that a log begins with.
@@ -59,14 +76,15 @@ pub fn Journal.open(folder: Path, edit store: Store) -> Journal {
 // The library empties the file again before it writes, so the turn has to last until the log is
 // open. If a crash comes first, the next run does the same again.
 fn start_log_among_others(folder: Path) -> io.Lock? {
-  if log_size(folder) > 1 { return none }
+  // A log with no more than that line feed has yet to be started over, so it needs the turn too.
+  if log_size(folder) > log_start.size { return none }
 
   names = io.list_names(folder) catch io.Error { reason: :missing, .. } { return none }
-  if names.all(name => name.starts_with("{log_name}.")) { return none }
+  if names.all(name => is_own_file(name)) { return none }
 
   turn = turn_to_save(folder)
   if log_size(folder) == 0 {
-    file_details.append("{folder}/{log_files[0]}", "\n", mode: 0o600)
+    file_details.append("{folder}/{log_files[0]}", log_start, mode: 0o600)
   }
 
   turn
@@ -134,22 +152,6 @@ pub fn load(folder: Path) -> Store {
   store
 }
 
-// Counts the log's records without replaying them. Returns none if it can't be read as it is,
-// which opening it will either mend or explain.
-fn peek_at_counts(folder: Path) -> Counts? {
-  var found = Counts {}
-  wal.read(folder, log_name, entry => {
-    batch = bytes.try_decode<Batch>(entry) else return false
-    found.versions += batch.records.count(record => record is :commit(_))
-    found.parkings += batch.records.count(record => record.is_parking())
-    true
-  }) catch _ {
-    return none
-  }
-
-  found
-}
-
 // Reads the folder at a moment when no save is under way. Saves wait for this, which is why it
 // leaves the slower work of replaying to its caller.
 fn settled_contents(folder: Path) -> Contents {
@@ -175,23 +177,6 @@ fn settled_contents(folder: Path) -> Contents {
   Contents { entries, counted }
 }
 
-// A turn is a lock on the folder. Whoever is waiting for one holds a lock on the queue's file, so
-// that readers who come later can't get ahead of a save, nor saves ahead of a reader.
-fn turn_to_save(folder: Path) -> io.Lock {
-  _place = io.lock("{folder}/{queue_name}")
-  io.lock("{folder}/")
-}
-
-fn turn_to_read(folder: Path) -> io.Lock {
-  // A save creates the file, so if it's missing, there's none to wait behind.
-  queue: io.File? = io.open("{folder}/{queue_name}") catch io.Error { reason: :missing, .. } {
-    none
-  }
-
-  if queue is some(place) { place.lock(shared: true) }
-  io.lock("{folder}/", shared: true)
-}
-
 fn read_entries(folder: Path) -> List<List<u8>> {
   var entries = List<List<u8>>()
   wal.read(folder, log_name, entry => {
@@ -200,6 +185,15 @@ fn read_entries(folder: Path) -> List<List<u8>> {
   })
 
   entries
+}
+
+// A log that can't be found means that there's no route only if neither of its files is left, and
+// the tally counts nothing.
+fn check_never_written(folder: Path, counted: Counts) {
+  missing = log_files.filter(name => not io.exists("{folder}/{name}"))
+  if missing is [name] { fail Trouble.missing_file(name) }
+
+  check_none_lost(Counts {}, counted)
 }
 
 fn replay(edit store: Store, entry: [u8]) -> Bool {
@@ -216,14 +210,6 @@ fn replay(edit store: Store, entry: [u8]) -> Bool {
   var batch = bytes.try_decode<Batch>(entry) else return false
   store.replay(take batch.records) catch _ { return false }
   true
-}
-
-// The log can't be read without both of its files, but the one that's left may hold the history.
-fn check_never_written(folder: Path, counted: Counts) {
-  missing = log_files.filter(name => not io.exists("{folder}/{name}"))
-  if missing is [name] { fail Trouble.missing_file(name) }
-
-  check_none_lost(Counts {}, counted)
 }
 
 fn trouble_opening(e: error.Error) -> Trouble {

@@ -2,6 +2,7 @@
 // lost its end looks just like one that a crash left, and only these counts tell the two apart.
 import crc
 import io
+import ./layout { tally_path }
 import ./records { Counts }
 
 pub type Tally { path: Path, file: io.File, size: Size }
@@ -18,7 +19,7 @@ pub fn read(folder: Path) -> Counts {
 
 // Replaces a file that's missing or damaged. That's atomic, so a crash can't leave it half made.
 pub fn Tally.open(folder: Path) -> Tally {
-  path = path_in(folder)
+  path = tally_path(folder)
   var contents = contents_in(folder) else []
   if decode(contents) is none {
     contents = encode(Counts {})
@@ -46,10 +47,8 @@ fn Tally.overwrite(self, contents: [u8]) {
   if Disk.sync(@file.handle, whole: false) is :failed(reason) { fail @file.error(reason) }
 }
 
-fn path_in(folder: Path) -> Path { "{folder}/route.tally" }
-
 fn contents_in(folder: Path) -> List<u8>? {
-  io.read(path_in(folder)) catch io.Error { reason: :missing, .. } { none }
+  io.read(tally_path(folder)) catch io.Error { reason: :missing, .. } { none }
 }
 
 // The line is there twice, so a write that stops partway leaves either the new counts or the old.
