@@ -1,6 +1,5 @@
 // Reads a line of a script. Words are quoted as in a shell, but single quotes only go around a
 // whole word.
-import shlex
 import unicode
 import ./requests { Place, Request }
 
@@ -41,11 +40,14 @@ pub table SyntaxError | message: Str {
 
 pub fn parse(bytes: [u8]) -> Line {
   text = bytes.utf8() else fail SyntaxError.not_utf8
+
+  // A script whose lines end in bare carriage returns arrives as one line. A comment in it would
+  // then hide every step that follows.
   if text.cut('\r').1 is some(rest) and not unicode.trim(rest).is_empty() {
     fail SyntaxError.carriage_return
   }
 
-  words = split_words(text)
+  words = parse_words(text)
   match words {
     [] => :blank
     ["show"] => :query(:show(none))
@@ -61,50 +63,69 @@ pub fn parse(bytes: [u8]) -> Line {
   }
 }
 
-// Returns the words before any comment.
-fn split_words(line: Str) -> List<Text> {
-  if unicode.trim(line).starts_with("#") { return [] }
-  if line.has('\'') or line.has('#') { check_nothing_dropped(line) }
-
-  shlex.split(line, skip_comments: true) else fail SyntaxError.open_quote
-}
-
+// Returns the words before any comment, without their quotes.
+//
 // A shell would drop the apostrophes in `remove O'Brien's`, and the number in `remove flat #2`. So
 // single quotes have to go around a whole word, and a comment's # has to stand alone.
-fn check_nothing_dropped(line: [u8]) {
-  var rest = line[line.skip(0, separators)..], is_first = true
+fn parse_words(line: Str) -> List<Text> {
+  if unicode.trim(line).starts_with("#") { return [] }
+
+  var rest = line.bytes[line.bytes.skip(0, separators)..], words = List<Text>()
   while not rest.is_empty() and rest[0] != '#' {
-    rest = if rest[0] == '\'' { after_single_quotes(rest, is_first) } else { after_word(rest) }
+    var word = List<u8>()
+    rest = if rest[0] == '\'' {
+      parse_single_quoted(rest, edit word, is_first: words.is_empty())
+    } else {
+      parse_word(rest, edit word)
+    }
+
+    words.push(word.into_text() else panic("only ASCII was taken out of the word"))
     rest = rest[rest.skip(0, separators)..]
-    is_first = false
   }
 
   if rest.decode_char(1) is some((next, _)) and not next.is_space() { fail SyntaxError.bare_hash }
+
+  words
 }
 
-// The colon after a session's name may come after its quotes, as in `'relief 2': resume`.
-fn after_single_quotes(text: [u8], is_first: Bool) -> [u8] {
-  (_, some(after)) = text[1..].cut('\'') else fail SyntaxError.open_quote
-  rest = if is_first and after.starts_with(":") { after[1..] } else { after }
+// This and `parse_word` put the text's first word in `word`, and return what follows it.
+fn parse_single_quoted(text: [u8], edit word: List<u8>, is_first: Bool) -> [u8] {
+  (inside, some(after)) = text[1..].cut('\'') else fail SyntaxError.open_quote
+  word.extend(inside)
+
+  // The colon after a session's name may come after its quotes, as in `'relief 2': resume`.
+  var rest = after
+  if is_first and after.starts_with(":") {
+    word.push(':')
+    rest = after[1..]
+  }
+
   if rest.first() is some(next) and not separators.has(next) { fail SyntaxError.apostrophe }
 
   rest
 }
 
-fn after_word(text: [u8]) -> [u8] {
+fn parse_word(text: [u8], edit word: List<u8>) -> [u8] {
   var is_escaped = false, is_quoted = false
   for at, byte in text {
     if is_escaped {
+      // As in a shell, double quotes keep a backslash unless it comes before one of these.
+      if is_quoted and byte is not ('"' | '\\' | '$' | '`') { word.push('\\') }
+      word.push(byte)
       is_escaped = false
     } else if byte == '\\' {
       is_escaped = true
     } else if byte == '"' {
       is_quoted = not is_quoted
-    } else if not is_quoted {
-      if byte == '\'' { fail SyntaxError.apostrophe }
-      if separators.has(byte) { return text[at..] }
+    } else {
+      if not is_quoted and byte == '\'' { fail SyntaxError.apostrophe }
+      if not is_quoted and separators.has(byte) { return text[at..] }
+
+      word.push(byte)
     }
   }
+
+  if is_escaped or is_quoted { fail SyntaxError.open_quote }
 
   []
 }

@@ -1,3 +1,4 @@
+import shlex
 import ./helpers
 
 fn by_ann(request: Request) -> Line { :session("ann", :request(request)) }
@@ -215,6 +216,18 @@ test "single quotes count just when they end with their word" (
     expect parse(line) == meaning
   } else {
     expect parse(line) fails :apostrophe
+  }
+}
+
+test "a step that's accepted has the words that a shell would give it" {
+  marks = "a \"'\\$`#:é".char_list()
+  var lines: List<Text> = ["a ", "'a"]
+  for _ in 0..4 {
+    lines = lines.flat_map(line => marks.map(mark => "{line}{mark}"))
+    for line in lines {
+      words = parse_words(line) catch _ { continue }
+      expect words == shlex.split(line, skip_comments: true)
+    }
   }
 }
 
