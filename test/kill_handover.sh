@@ -1,6 +1,7 @@
 #!/bin/sh
 # Kills the built program, $PROGRAM, as carriers hand work down a line, and checks what's left.
 set -e
+. "$(dirname "$0")/helpers.sh"
 
 # Carrier n holds the stops 1 to n, and adds the next before handing them on.
 printf '0: begin\n0: park\n' | "$PROGRAM" run hill > out 2> err
@@ -10,10 +11,7 @@ for round in 1 2 3 4 5 6 7 8; do
   seq $holder $((holder + 1000000)) |
     awk '{ print $1 ": resume\n" $1 ": insert " $1 + 1 " at end\n" $1 ": park for " $1 + 1 }' |
     "$PROGRAM" run hill >> out 2> err &
-  pid=$!
-  while kill -0 $pid && [ "$(grep -c parked out)" -lt $((round * 5)) ]; do sleep 0.01; done
-  kill -9 $pid
-  wait $pid 2> /dev/null || [ $? = 137 ]
+  kill_after $((round * 5)) parked
 
   # Just one carrier has the work, and only the last handover may have gone unreported.
   reported=$((holder + $(grep -c parked out)))

@@ -1,6 +1,7 @@
 #!/bin/sh
 # Kills the built program, $PROGRAM, as it parks work and commits it, and checks what's left.
 set -e
+. "$(dirname "$0")/helpers.sh"
 
 version=0
 for round in 1 2 3 4 5 6 7 8; do
@@ -9,10 +10,7 @@ for round in 1 2 3 4 5 6 7 8; do
   seq $((version + 1)) $((version + 1000000)) |
     awk '{ print "bo: begin\nbo: insert " $1 " at end\nbo: park\nbo: resume\nbo: commit" }' |
     "$PROGRAM" run hill >> out 2> err &
-  pid=$!
-  while kill -0 $pid && [ "$(grep -c committed out)" -lt $((round * 10)) ]; do sleep 0.01; done
-  kill -9 $pid
-  wait $pid 2> /dev/null || [ $? = 137 ]
+  kill_after $((round * 10)) committed
 
   # Each park and each commit is one save, and only the last save may have gone unreported.
   reported=$((2 * version + $(grep -c -e parked -e committed out)))

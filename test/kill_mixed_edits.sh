@@ -2,6 +2,7 @@
 # Kills the built program, $PROGRAM, amid commits that each hold every kind of edit, while another
 # session has edits open. Checks what's left against a list that awk edits in the same way.
 set -e
+. "$(dirname "$0")/helpers.sh"
 
 # `model FROM TO script` prints the lines that lead from one version to the other, and
 # `model TO TO route` prints the route that they lead to.
@@ -52,12 +53,7 @@ version=1
 for round in 1 2 3 4 5 6 7 8; do
   : > out
   model $version $((version + 1000000)) script | "$PROGRAM" run hill >> out &
-  pid=$!
-  while kill -0 $pid && [ "$(grep -c 'committed version' out)" -lt $((round * 20)) ]; do sleep 0.01; done
-  kill -9 $pid
-  code=0
-  wait $pid 2> /dev/null || code=$?
-  [ $code = 137 ]
+  kill_after $((round * 20)) 'committed version'
 
   reported=$((version + $(grep -c 'committed version' out)))
   "$PROGRAM" history hill > history

@@ -1,6 +1,7 @@
 #!/bin/sh
 # Kills the built program, $PROGRAM, as it commits and relabels, and checks what's left each time.
 set -e
+. "$(dirname "$0")/helpers.sh"
 
 printf 'ann: begin\nann: insert a at end\nann: insert z at end\nann: commit\n' |
   "$PROGRAM" run hill > out 2>&1
@@ -17,10 +18,7 @@ for round in 1 2 3 4 5; do
     awk '{ print "bo: begin\nbo: insert " $1 " after a\nbo: commit" }' > script
   : > out
   "$PROGRAM" run hill script >> out &
-  pid=$!
-  while kill -0 $pid && [ "$(grep -c committed out)" -lt $((round * 30)) ]; do sleep 0.01; done
-  kill -9 $pid
-  wait $pid 2> /dev/null || [ $? = 137 ]
+  kill_after $((round * 30)) committed
 
   reported=$((version + $(grep -c committed out)))
   version=$("$PROGRAM" history hill | grep -c '^version')
