@@ -1,30 +1,60 @@
 # walk
 
-A versioned store for a delivery route. Scripted sessions insert stops, move stretches and reverse
-alleys at the same time. A commit is checked against the neighbors that each edit relied on, however
-the positions have been renumbered, and a conflict is explained by naming the stops.
+`walk` keeps a delivery route, which is a list of stops in walking order, along with every earlier
+version of it. Several carriers can insert stops, move stretches and reverse alleys at the same time.
+A carrier's edits are committed only if the neighbors that they relied on are still next to each other.
+If they aren't, `walk` names the stops, and says whose edit came between them.
 
-    stet build -o tmp/walk
-    tmp/walk run tmp/hill examples/hillside.walk
+## A first run
 
-In that script, three carriers edit the route at once. Its output ends like this:
+Build the program with `stet build -o tmp/walk`. Then give it a folder to keep the route in, and a
+script. In this one, the office enters two stops, and Ann and Bo each want the gap between them.
 
+    tmp/walk run tmp/hill <<'END'
+    office: begin
+    office: insert gate at end
+    office: insert well at end
+    office: commit
+    ann: begin
+    bo: begin
+    ann: insert "red door" after gate
+    bo: insert kiosk before well
+    bo: commit
+    ann: commit
+    show
+    END
+
+Bo commits first, so Ann is refused. The run prints this, and exits with 1:
+
+    office: began at version 0
+    office: will insert "gate" between the start and the end
+    office: will insert "well" between "gate" and the end
+    office: committed version 1
+    ann: began at version 1
+    bo: began at version 1
+    ann: will insert "red door" between "gate" and "well"
+    bo: will insert "kiosk" between "gate" and "well"
     bo: committed version 2
-    relabeled every stop
-    cy: committed version 3
     ann: conflict, so nothing was committed
-      wanted to insert "red door" between "blue stairs" and "well"
-      but now "blue stairs" is followed by "chapel", not "well"
-      because of version 2 by bo: reverse "well" through "chapel" between "blue stairs" and the end
-    version 3: 6 stops
-      1. bakery
+      wanted to insert "red door" between "gate" and "well"
+      but now "gate" is followed by "kiosk", not "well"
+      because of version 2 by bo: insert "kiosk" between "gate" and "well"
+    version 2: 3 stops
+      1. gate
       2. kiosk
-      3. blue stairs
-      4. chapel
-      5. fig tree
-      6. well
+      3. well
+
+It also says, on standard error, that it created the route.
+
+The example needs a new folder. The route stays in tmp/hill, so a second run there finds that "gate"
+is already on it, and exits with 2. The same goes for the longer script in examples/hillside.walk.
+
+The rules for edits, commits and parked work are proved. Reading a script, printing, and surviving a
+crash are only tested. [The last section](#whats-proved-and-whats-tested) has the details.
 
 ## Commands
+
+The rest of this page takes it that `walk` is on your PATH.
 
 | Command | What it does |
 |-|-|
@@ -42,9 +72,8 @@ as by Ctrl-Z, it holds up commits until it's resumed or ended.
 
 ## Scripts
 
-Each line is one step. Words are quoted as in a shell, but single quotes count only around a whole
-word, as in `'blue stairs'`. Any other `'` is a mistake, unless it's escaped, in double quotes or in a
-comment. So write `"O'Brien's"`. A session's colon may follow its quotes, so `'relief 2': resume` works.
+Each line is one step. Most begin with the name of a session, such as a carrier. A session begins a
+transaction, edits its own snapshot of the route, and commits those edits to make the next version.
 
 | Line | What it does |
 |-|-|
@@ -62,10 +91,21 @@ comment. So write `"O'Brien's"`. A session's colon may follow its quotes, so `'r
 | `show [VERSION]`, `history`, `labels`, `parked` | The same as those commands |
 | `relabel` | Renumbers every stop now. Crowded stretches are relabeled without being asked |
 
-A line ends with a line feed, or a carriage return and a line feed. A carriage return with anything
-but white space after it on its line is a mistake, even in a comment or in quotes.
-
 A PLACE is `after STOP`, `before STOP`, `between STOP and STOP`, `at start` or `at end`.
+
+An edit relies on both neighbors at its PLACE, even if it names only one. It also relies on each pair
+of neighbors in and around what it moves, reverses or removes. The start and the end count as
+neighbors.
+
+### Words, lines and comments
+
+Words are quoted as in a shell, but single quotes count only around a whole word, as in
+`'blue stairs'`. A session's colon may follow its quotes, so `'relief 2': resume` works. Any other `'`
+is a mistake, unless it's escaped, in double quotes or in a comment. So write `"O'Brien's"`.
+
+Only a line feed ends a line, so a comment runs on past a separator such as U+2028. A carriage return
+may come before the line feed. One with anything but white space after it on its line is a mistake,
+even in a comment or in quotes.
 
 A line that begins with `#`, after any white space, is a comment. Later in a line, a comment begins
 with a `#` that stands alone. A bare word such as `#2` is a mistake there, so write
@@ -74,11 +114,10 @@ with a `#` that stands alone. A bare word such as `#2` is a mistake there, so wr
 Names are compared byte for byte, even if they look alike. So "café" can be on the route twice, if
 its accent is encoded in two ways.
 
-An edit relies on both neighbors at its PLACE, even if it names only one. It also relies on each pair
-of neighbors in and around what it moves, reverses or removes. The start and the end count as
-neighbors.
-
 ## Parking and updating
+
+A refused commit drops every edit since the last park, even those that still hold. So `update` or
+`park` before you commit work that you'd be sorry to lose.
 
 Parked work stays in the folder, even while it's resumed, until its session parks again, hands it
 over, aborts, commits a version or has nothing to commit. Until then the session has to `resume`, and
@@ -89,6 +128,7 @@ was last parked.
 It's then Bo's parked work, and whoever commits it is its author. If Bo has parked work or an open
 transaction, Bo has to finish that first. Ann's transaction is then parked under her own name, just as
 by `ann: park`, and the script stops with a mistake. `ann: park for ann` is a plain park.
+Work that's handed to a mistyped name is listed by `parked`, and can be resumed under that name.
 
 `update` judges each edit in turn, on the latest route with the edits kept so far. It never gives an
 edit other neighbors, and it says why it dropped each one:
@@ -97,7 +137,8 @@ edit other neighbors, and it says why it dropped each one:
       wanted to insert "red door" between "blue stairs" and "well"
       but now "blue stairs" is followed by "chapel", not "well"
 
-An update saves nothing, so follow it with `commit` or `park`.
+An update saves nothing, so follow it with `commit` or `park`. It can keep a stop's removal and drop
+its reinsertion, which takes the stop off the route. So use `move` to put a stop somewhere else.
 
 Once anything has been parked in a folder, a `walk` from before there was parking refuses it.
 
@@ -111,6 +152,8 @@ bytes, and check that it opens:
 That lists the backup's parked work, if it has any, and exits with 0. If a step fails, it says why,
 and you have no new backup. The steps refuse a destination that exists, so give each backup a new
 name, and remove an earlier one only after they've passed.
+
+## Damaged folders
 
 The history is in route.0 or route.1, along with parked work. Each commit and each change to parked
 work is counted in route.tally before it's reported. If the history has been cut short of those
@@ -135,7 +178,27 @@ These losses can't be noticed:
 - A cut in a folder that was written before there was a route.tally. It's protected from its next
   commit or park on.
 
+If a run is killed as it creates a route, readers may say that route.1 is missing, until the next
+`run`.
+
+## Size
+
+Each command replays the whole history into memory, and each transaction that's open at the same time
+holds its own copy of the route. With 100,000 stops all put into one gap, which is the worst case for
+labels, `show` took 0.8 s and 52 MB. With a million it took 9 s and 480 MB.
+
+Showing an old version, or beginning at one, takes time for each edit since. So 4,000 commits that
+each began at version 1 took 7 s in all.
+
+Each park saves all of its edits again, for good. Parking after each of 3,000 insertions made a folder
+of 89 MB.
+
+Every later command replays each `relabel` line. After 1,000 of them on 100,000 stops, `walk parked`
+took 12 s, against 0.05 s without them.
+
 ## What's proved, and what's tested
+
+### Proved
 
 The rules below are proved of what the engine does with a line once it's parsed, if it finishes that
 line. Reading and parsing a script are only tested. So is everything that's printed: that `show` lists
@@ -186,7 +249,7 @@ the right stops, for example, or that a reply says what happened.
 - An update lists each edit that it drops, in order, with a true reason why it no longer holds. That
   the list is then printed is only tested.
 
-**Saving,** as far as the calls to the write-ahead log, which is from Stet's library
+**Saving** is proved as far as the calls to the write-ahead log, which is from Stet's library.
 - Replaying what was saved gives the same history and parked work. If only its earlier part is left,
   that gives the earlier versions.
 - Each save gives the log all that's unsaved as one entry, which reads back unchanged. So a commit or
@@ -200,38 +263,29 @@ the right stops, for example, or that a reply says what happened.
 
 **Panics.** The engine's own code has no index out of range, overflow or other panic, short of
 running out of memory or filling a list or a map. That leaves out the libraries that it calls, and
-the modules script, wording, sessions, journal, tally and main.
+the modules script, wording, sessions, journal, tally, cuts, turns, layout, trouble and main.
 
-These are checked at run time:
+### Checked at run time
 
 - Each commit's neighbors are checked again whenever it's loaded, and a log that fails is refused.
 - Parked edits are checked against their snapshot when they're resumed. If they don't apply, the run
   says that the journal is damaged, and exits with 3.
 - Records are replayed only into a store that has nothing unsaved.
 
-The rest is only tested:
+### Only tested
 
-- That the log keeps an entry whole or not at all, and that loading gives back each one that it
-  accepted. The tests simulate kills, power cuts and a failing disk, and kill the real program amid
-  commits that hold every kind of edit, amid parks and their commits, and amid handovers.
-- That a cut log is noticed and left as it is, and that no crash or reader is mistaken for a cut. The
-  tests cut each of a folder's files at each byte of its data.
-- That two runs can't write at once, that readers and commits each get a turn, and that a version
-  that a reader has shown stays in the history. NOTES.md has the exceptions.
-- Reading and parsing a script, picking the version that `show` prints, listing parked work, finding
-  what's unfinished at a script's end, all that's printed, and the exit codes.
+- The log keeps an entry whole or not at all, and loading gives back each one that it accepted. The
+  tests simulate kills, power cuts and a failing disk, and kill the real program amid commits that
+  hold every kind of edit, amid parks and their commits, and amid handovers.
+- A cut log is noticed and left as it is, and no crash or reader is mistaken for a cut. The tests cut
+  each of a folder's files at each byte of its data.
+- Two runs can't write at once, readers and commits each get a turn, and a version that a reader has
+  shown stays in the history. NOTES.md has the exceptions.
+- Tests alone cover reading and parsing a script, picking the version that `show` prints, listing
+  parked work, finding what's unfinished at a script's end, all that's printed, and the exit codes.
   Interleaved sessions are compared with a slow model that has no labels, down to the words of each
   edit and each conflict. Some of those trials crowd the labels until they run out.
-- That a route can be created around another, even amid a kill, a power cut or a second run.
-- The steps for a backup, which a test takes from this page and tries with links, earlier backups and
-  bad copies.
-- That background relabeling relieves crowding, and that replaying gives the same labels.
-
-## Size
-
-Each command replays the whole history into memory, and each transaction that's open at the same time
-holds its own copy of the route. With 100,000 stops all put into one gap, which is the worst case for
-labels, `show` took 0.8 s and 52 MB. With a million it took 9 s and 480 MB.
-
-Showing an old version, or beginning at one, takes time for each edit since. So 4,000 commits that
-each began at version 1 took 7 s in all.
+- A route can be created around another, even amid a kill, a power cut or a second run.
+- Background relabeling relieves crowding, and replaying gives the same labels.
+- The first run and the steps for a backup work as shown. Tests take both from this page, and try the
+  backup with links, earlier backups and bad copies.

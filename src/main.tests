@@ -67,7 +67,7 @@ test "a missing script or route exits with 3, and creates nothing" with scenario
 const hillside: [u8] = embed "../examples/hillside.walk"
 
 // This is also the sample that `stet test --thorough` damages.
-test "the example ends as the README says" with scenarios {
+test "the longer example ends with a conflict that names the stops" with scenarios {
   with_machine(() => {
     outcome = run_command("run hill", input: hillside)
     expect outcome.exit_code == 1

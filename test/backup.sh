@@ -1,9 +1,9 @@
 #!/bin/sh
 # Follows README.md's steps for a backup, just as it prints them, with the built program, $PROGRAM.
 set -e
+. "$(dirname "$0")/helpers.sh"
 
-steps=$(awk '/^## Backups/ { found = 1 } found && /^    / { print; begun = 1; next } begun { exit }' \
-  "$(dirname "$0")/../README.md")
+steps=$(readme_block Backups 1)
 [ -n "$steps" ]
 mkdir bin
 ln -s "$PROGRAM" bin/walk

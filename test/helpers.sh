@@ -10,3 +10,12 @@ kill_after() {
   wait $pid 2> /dev/null || code=$?
   [ $code = 137 ]
 }
+
+# `readme_block HEADING N` prints the Nth indented block after that heading of README.md.
+readme_block() {
+  awk -v heading="## $1" -v wanted="$2" '
+    $0 == heading { found = 1 }
+    !found || !/^    / { inside = 0; next }
+    !inside { inside = 1; count++ }
+    count == wanted { print substr($0, 5) }' "$(dirname "$0")/../README.md"
+}
