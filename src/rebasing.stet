@@ -42,8 +42,10 @@ pub fn rebase(edit draft: Draft, history: [Commit], on_conflict: OnConflict) -> 
 
     // Each edit so far is either in the draft or among the refusals.
     invariant draft.changes == kept(latest, changes[..done])
-    invariant are_dropped(refusals, latest, changes[..done])
     invariant draft.changes.size + refusals.size == done
+
+    // Each refusal so far has a true reason.
+    invariant are_dropped(refusals, latest, changes[..done])
 
     proof edits.one_more_edit(latest, changes, done)
     draft.apply(change) catch conflict {

@@ -347,7 +347,6 @@ pub fn Store.replay(edit self, take more: List<Record>) {
     invariant @unsaved.is_empty() and @saved == old @saved + (old more)[..done]
 
     prove if can_replay(all) { can_replay(@saved + [record]) } by {
-      prove all[..@saved.size + 1] == @saved + [record]
       records.cut_short(all, @saved.size + 1)
     }
 

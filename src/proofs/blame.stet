@@ -40,7 +40,6 @@ proof fn parted_by_move(walk: [Stop], stops: [Stop], from: Gap, into: Gap, pair:
   claim (are_neighbors(walk, pair) and not are_neighbors(edits.added(rest, stops, into), pair))
     == (from != into and (is_at_an_end(stops, from, pair) or pair == into))
 
-  edits.neighbors_after_removing(walk, stops, from, pair)
   edits.neighbors_after_adding(rest, stops, into, pair)
 }
 
@@ -62,7 +61,6 @@ proof fn parted_by_reversal(walk: [Stop], stops: [Stop], within: Gap, pair: Gap)
       and not are_neighbors(edits.added(rest, stops.reversed(), within), pair))
     == (stops.size > 1 and is_link(stops, within, pair))
 
-  edits.neighbors_after_removing(walk, stops, within, pair)
   edits.neighbors_after_adding(rest, stops.reversed(), within, pair)
 }
 

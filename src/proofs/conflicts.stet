@@ -47,10 +47,6 @@ proof fn arose_before_removing(
   require stops.size > 0
     and conflict.arose(removed(earlier, stops, gap), removed(later, stops, gap))
   claim conflict.arose(earlier, later)
-
-  if conflict is :parted(pair, follower) {
-    neighbors_after_removing(later, stops, gap, Gap { before: pair.before, after: follower })
-  }
 }
 
 proof fn arose_before_edit(earlier: [Stop], later: [Stop], change: Edit, conflict: Conflict) {
@@ -63,8 +59,6 @@ proof fn arose_before_edit(earlier: [Stop], later: [Stop], change: Edit, conflic
     :insert(stop, into) => arose_before_adding(earlier, later, [stop], into, conflict)
     :remove(stop, from) => arose_before_removing(earlier, later, [stop], from, conflict)
     :move(stretch, from, into) => {
-      removing(earlier, stretch, from)
-      removing(later, stretch, from)
       arose_before_adding(
         removed(earlier, stretch, from),
         removed(later, stretch, from),
