@@ -79,7 +79,7 @@ fn parse_words(line: Str) -> List<Text> {
       parse_word(rest, edit word)
     }
 
-    words.push(word.into_text() else panic("only ASCII was taken out of the word"))
+    words.push(word.into_text() else fail SyntaxError.not_utf8)
     rest = rest[rest.skip(0, separators)..]
   }
 
